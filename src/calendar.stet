@@ -1,0 +1,105 @@
+// The hearing calendar, and the changes that a transaction can make to it.
+import bytes { Bytes }
+import time
+
+// A hearing's id, room or title. Listings put these between tabs, one hearing to a line.
+pub type Label = Text where is_label(it), "can't be blank or have control characters"
+
+pub fn is_label(text: Str) -> Bool {
+  not text.is_blank() and not text.chars.any(char => char.is_unsafe_to_print() or char < ' ')
+}
+
+// When a hearing starts, by the courthouse clock.
+pub data Slot { date: time.Date, hour: time.Hour, minute: time.MinuteOrSecond }
+
+pub Slot is Bytes
+
+pub Slot is Shown, FromText {
+  misfit = "has to be a date and a time, such as 2027-03-01T09:30"
+
+  fn text(self) -> Text { "{@date}T{@hour.zero_pad(2)}:{@minute.zero_pad(2)}" }
+
+  fn read(text: Str) -> Slot? {
+    (day, some(clock)) = text.cut('T') else return none
+    if clock.size != "09:30".size { return none }
+    start = try time.TimeOfDay.parse(clock)
+    Slot { date: try time.Date.parse(day), hour: start.hour, minute: start.minute }
+  }
+}
+
+pub data Hearing { slot: Slot, room: Label, title: Label }
+
+pub type Change =
+  | add(id: Label, hearing: Hearing)
+  | move(id: Label, slot: Slot, room: Label?)
+  | cancel(id: Label)
+
+pub Change is Bytes
+
+pub fn Change.id(self) -> Str {
+  match self {
+    :add(id, _) | :move(id, _, _) | :cancel(id) => id
+  }
+}
+
+// Why a change doesn't fit the calendar.
+pub type Conflict = already_listed(id: Text) | not_listed(id: Text)
+
+pub Conflict is Shown {
+  fn text(self) -> Text {
+    match self {
+      :already_listed(id) => "hearing {id} is already on the calendar"
+      :not_listed(id) => "hearing {id} isn't on the calendar"
+    }
+  }
+}
+
+pub data Calendar { hearings: Map<Text, Hearing> = Map() }
+
+pub Calendar is Bytes
+
+pub fn Calendar.apply(edit self, change: Change) {
+  claim fails == ((change is :add(_, _)) == (old @hearings).has(change.id()))
+  claim if fails { identical(self, old self) }
+  claim if succeeds {
+    match change {
+      :add(id, hearing) => @hearings.get(id) == hearing
+      :move(id, slot, room) => (old @hearings).get(id) is some(was)
+        and @hearings.get(id) == Hearing { slot, room: room else was.room, title: was.title }
+      :cancel(id) => not @hearings.has(id)
+    }
+  }
+
+  // No change disturbs anybody else's hearing.
+  claim every other: Text {
+    other == change.id() or @hearings.get(other) == (old @hearings).get(other)
+  }
+
+  match change {
+    :add(id, hearing) => {
+      if @hearings.has(id) { fail Conflict.already_listed(id) }
+      @hearings[id] = hearing
+    }
+    :move(id, slot, room) => {
+      edit hearing = @hearings.get(id) else fail Conflict.not_listed(id)
+      hearing.slot = slot
+      if room is some(new_room) { hearing.room = new_room }
+    }
+    :cancel(id) => if @hearings.swap_remove(id) is none { fail Conflict.not_listed(id) }
+  }
+}
+
+// Applies a transaction. It consumes the calendar, so that a failure can't leave a half-changed
+// one.
+pub fn Calendar.after(take self, changes: [Change]) -> Calendar {
+  for change in changes { @apply(change) }
+  self
+}
+
+// One line for each hearing, in order of time, room and id.
+pub fn Calendar.listing(self) -> Text {
+  var rows =
+    @hearings.map((id, hearing) => "{hearing.slot}\t{hearing.room}\t{id}\t{hearing.title}\n")
+  rows.sort()
+  rows.join("")
+}
