@@ -1,0 +1,27 @@
+// Everything on the disk is in frames: the payload's size, its checksum, and then the payload.
+import xxh
+
+const header_size = 16
+
+pub data Frame { payload: [u8], checksum: u64, size: Size }
+
+pub fn checksum(payload: [u8]) -> u64 { xxh.xxh64(payload) }
+
+pub fn wrap(payload: [u8]) -> List<u8> {
+  concat([u64(payload.size).le_bytes(), checksum(payload).le_bytes(), payload])
+}
+
+// Returns the frame that the bytes begin with, or none if it's cut short or fails its checksum.
+pub fn first(bytes: [u8]) -> Frame? {
+  size = try Size.of(try bytes.le64(0))
+  stated = try bytes.le64(8)
+  payload = try bytes.slice(header_size, header_size + size)
+  if checksum(payload) != stated { return none }
+  Frame { payload, checksum: stated, size: header_size + payload.size }
+}
+
+// Returns the payload of a file that is exactly one frame.
+pub fn unwrap(bytes: [u8]) -> [u8]? {
+  frame = try first(bytes)
+  if frame.size == bytes.size { frame.payload } else { none }
+}
