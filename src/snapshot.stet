@@ -1,0 +1,36 @@
+// A full copy of the calendar at one commit. Backups and checkpoints both hold one.
+import bytes { Bytes }
+import io
+import ./calendar { Calendar }
+import ./files { Fault, FileId, Kind }
+import ./frame
+import ./history { Stamp }
+
+pub data Snapshot { stamp: Stamp, calendar: Calendar }
+
+pub Snapshot is Bytes { is_saved = true }
+
+pub fn Snapshot.save(self, dir: Path, kind: Kind) {
+  io.save(FileId { kind, commit: @stamp.id }.path(dir), frame.wrap(bytes.encode(self)))
+}
+
+pub fn load(dir: Path, kind: Kind, expected: Stamp) -> Snapshot {
+  file = FileId { kind, commit: expected.id }
+  decode(files.open(dir, file).read_all(), file, expected)
+}
+
+pub fn decode(contents: [u8], file: FileId, expected: Stamp) -> Snapshot {
+  claim if succeeds { result.stamp == expected }
+
+  payload = frame.unwrap(contents) else fail Fault.damaged("{file} fails its checksum")
+  found = bytes.try_decode<Snapshot>(payload) else fail Fault.damaged("{file} holds no calendar")
+  if found.stamp.id != expected.id {
+    fail Fault.wrong_branch("{file} holds commit {found.stamp.id}, not {expected.id}")
+  }
+
+  if found.stamp.digest != expected.digest {
+    fail Fault.wrong_branch("{file} comes from another store's history")
+  }
+
+  found
+}
