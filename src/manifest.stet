@@ -1,0 +1,68 @@
+// The manifest says what the store holds, and replacing it is the one way that anything takes
+// effect. A command first makes its new files durable, and then saves a manifest that names them.
+// Until then they don't count, so a crash leaves nothing to recover.
+import bytes { Bytes }
+import io
+import ./calendar { Change }
+import ./catalog { Catalog }
+import ./files { Fault }
+import ./frame
+import ./history { Stamp }
+
+pub type SegmentBytes = Int where it >= 1
+
+// The current calendar is `checkpoint` with the `recent` changes applied. It needs no log segment
+// or backup, so it outlives damage to those, and they can rebuild it if the checkpoint is damaged.
+pub data Manifest {
+  generation: Int = 0,  // the number of saves so far
+  segment_bytes: SegmentBytes,
+  head: Stamp,
+  checkpoint: Stamp,
+  recent: List<Change> = [],
+  catalog: Catalog,
+}
+
+pub Manifest is Bytes { is_saved = true }
+
+pub data NoStore { dir: Text }
+
+pub NoStore is Shown {
+  fn text(self) -> Text { "there's no store in {@dir}" }
+}
+
+// No backup can be found without the manifest, so there are two. Both are saved before anything is
+// acknowledged or removed, which makes either one enough.
+pub const copies: [Str; 2] = ["manifest", "manifest.spare"]
+
+// The caller must hold the store's lock.
+pub fn Manifest.save(edit self, dir: Path) {
+  @generation += 1
+  framed = frame.wrap(bytes.encode(self))
+  for name in copies { io.save("{dir}/{name}", framed) }
+}
+
+pub fn load_copy(dir: Path, name: Str) -> Manifest {
+  contents = io.read("{dir}/{name}") catch io.Error { reason: :missing, .. } {
+    fail Fault.gap("{name} is missing")
+  }
+
+  payload = frame.unwrap(contents) else fail Fault.damaged("{name} fails its checksum")
+  bytes.try_decode<Manifest>(payload) else fail Fault.damaged("{name} holds no manifest")
+}
+
+// Returns the newer of the copies that are intact.
+pub fn load(dir: Path) -> Manifest {
+  var newest: Manifest? = none, is_store = false
+  for name in copies {
+    found = load_copy(dir, name) catch Fault(fault) {
+      if fault is not :gap(_) { is_store = true }
+      continue
+    }
+
+    if newest is some(other) and other.generation >= found.generation { continue }
+    newest = found
+  }
+
+  if newest is none and not is_store { fail NoStore { dir: dir.display() } }
+  newest else fail Fault.damaged("neither copy of the manifest can be read")
+}

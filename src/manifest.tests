@@ -1,0 +1,35 @@
+import system { FakeDisk }
+import ./history
+
+with Fs, Disk, FileInfo, FileControl = FakeDisk.new()
+
+// Saves a manifest twice, and returns the first version's bytes and the second version.
+fn save_two_versions() -> (List<u8>, Manifest) {
+  io.make_folders("db")
+  head = Stamp { id: history.origin, digest: 1 }
+  var manifest = Manifest { segment_bytes: 100, head, checkpoint: head, catalog: Catalog {} }
+  manifest.save("db")
+  earlier = io.read("db/manifest")
+  manifest.recent.push(:cancel("a"))
+  manifest.save("db")
+  (earlier, manifest)
+}
+
+test "either copy may be missing, damaged or out of date" {
+  (earlier, latest) = save_two_versions()
+  path: Path = "db/{copies[each(0..2)]}"
+  match each(0..3) {
+    0 => io.remove(path)
+    1 => io.save(path, earlier[1..])
+    else => io.save(path, earlier)
+  }
+
+  expect load("db") == latest
+}
+
+test "a folder with no manifest is told from one with damaged manifests" {
+  expect load("db") fails NoStore { dir: "db" }
+  _ = save_two_versions()
+  for name in copies { io.save("db/{name}", "scribble") }
+  expect load("db") fails Fault.damaged(_)
+}
