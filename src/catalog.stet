@@ -7,3 +7,9 @@ pub data Catalog {
 }
 
 pub Catalog is Bytes
+
+// Records a new segment, or the new end of the latest one.
+pub fn Catalog.put_segment(edit self, segment: Segment) {
+  if @segments.last()?.first == segment.first { _ = @segments.pop() }
+  @segments.push(segment)
+}

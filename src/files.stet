@@ -1,4 +1,5 @@
 // The data files in a store's folder, and what can be wrong with them.
+import file_trees
 import io
 import ./history { CommitId }
 
@@ -42,3 +43,23 @@ pub fn open(dir: Path, file: FileId) -> io.File {
     fail Fault.gap("{file} is missing")
   }
 }
+
+// Removes the files of this kind that aren't to be kept, and any that a crash left unfinished.
+// Files that the store didn't name are left alone. Returns the names of those that it removed.
+pub fn sweep(dir: Path, kind: Kind, keep: Set<Text>) -> List<Text> {
+  folder = kind.path(dir)
+  names = io.list_names(folder) catch io.Error { reason: :missing, .. } { return [] }
+  unwanted = names.filter(name => kind.owns(name) and not keep.has(name))
+  for name in unwanted { io.remove("{folder}/{name}", durable: false) }
+  io.sync(folder)
+  unwanted
+}
+
+fn Kind.owns(self, name: Str) -> Bool {
+  if file_trees.is_unfinished(name) { return true }
+  commit = CommitId.read(name.cut('.').0.replace("-", ":")) else return false
+  FileId { kind: self, commit }.name() == name
+}
+
+expect Kind.backup.owns("2-00000007.backup")
+expect not Kind.backup.owns(each("2-00000007.backup.copy", "2-00000007.segment", "mine.backup"))

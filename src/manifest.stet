@@ -30,15 +30,33 @@ pub NoStore is Shown {
   fn text(self) -> Text { "there's no store in {@dir}" }
 }
 
+// A save failed, perhaps after the new manifest had become visible.
+pub data InDoubt { cause: io.Error }
+
+pub InDoubt is Shown {
+  fn text(self) -> Text {
+    "{@cause}. The change may or may not have been made, so check first"
+  }
+}
+
 // No backup can be found without the manifest, so there are two. Both are saved before anything is
 // acknowledged or removed, which makes either one enough.
 pub const copies: [Str; 2] = ["manifest", "manifest.spare"]
+
+// Writers take turns. A reader holds the lock just until it has opened the checkpoint.
+pub fn lock(dir: Path, shared: Bool = false) -> io.Lock {
+  io.lock("{dir}/", shared: shared) catch io.Error { reason: :missing | :not_folder, .. } {
+    fail NoStore { dir: dir.display() }
+  }
+}
 
 // The caller must hold the store's lock.
 pub fn Manifest.save(edit self, dir: Path) {
   @generation += 1
   framed = frame.wrap(bytes.encode(self))
-  for name in copies { io.save("{dir}/{name}", framed) }
+  for name in copies {
+    io.save("{dir}/{name}", framed) catch cause { fail InDoubt { cause } }
+  }
 }
 
 pub fn load_copy(dir: Path, name: Str) -> Manifest {

@@ -5,7 +5,7 @@
 import bytes { Bytes }
 import io
 import ./calendar { Change, Label }
-import ./files { Fault, FileId }
+import ./files { Fault, FileId, Kind }
 import ./frame
 import ./history { CommitId, Number, Stamp }
 
@@ -37,6 +37,7 @@ pub fn start(dir: Path, record: Record) -> Segment {
   framed = frame.wrap(payload)
   digest = frame.checksum(payload)
   segment = Segment { first: record.id, last: record.id.number, digest, size: framed.size }
+  io.make_folders(Kind.segment.path(dir))
   io.save(segment.file().path(dir), framed)
   segment
 }

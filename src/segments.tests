@@ -10,7 +10,6 @@ fn record_after(parent: Stamp, timeline: TimelineId, note: Label) -> Record {
 
 // Writes a segment with a commit for each note, and returns it with its bytes.
 fn write_segment(timeline: TimelineId, notes: [Label]) -> (Segment, List<u8>) {
-  io.make_folders("db/log")
   root = Stamp { id: history.origin, digest: 0 }
   var segment = start("db", record_after(root, timeline, notes[0]))
   for note in notes[1..] {

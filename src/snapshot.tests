@@ -6,19 +6,14 @@ with Fs, Disk, FileInfo, FileControl = FakeDisk.new()
 const stamp = Stamp { id: CommitId { timeline: 2, number: 7 }, digest: 99 }
 const name = "db/backups/2-00000007.backup"
 
-fn save_backup(take saved: Snapshot) {
-  io.make_folders("db/backups")
-  saved.save("db", :backup)
-}
-
 test "a snapshot reads back" (calendar: Calendar) {
-  save_backup(Snapshot { stamp, calendar })
+  Snapshot { stamp, calendar }.save("db", :backup)
   expect load("db", :backup, stamp).calendar == calendar
 }
 
 test "a missing or damaged snapshot is refused" {
   expect load("db", :backup, stamp) fails Fault.gap("backups/2-00000007.backup is missing")
-  save_backup(Snapshot { stamp, calendar: Calendar {} })
+  Snapshot { stamp, calendar: Calendar {} }.save("db", :backup)
   Fs.files[name] = Fs.files[name] + [0]
   expect load("db", :backup, stamp) fails Fault.damaged(_)
 }

@@ -1,0 +1,133 @@
+// Creating a store, reading its current calendar, and committing transactions.
+import file_trees
+import io
+import ./calendar { Calendar, Change, Label }
+import ./catalog { Catalog }
+import ./files { Fault, FileId }
+import ./history { CommitId, Stamp }
+import ./manifest { Manifest, SegmentBytes }
+import ./segments { Record, Segment }
+import ./snapshot { Snapshot }
+
+// The manifest is rewritten at every commit, so it carries at most this many changes before they
+// go into a new checkpoint.
+pub const max_recent_changes = 200
+
+pub data NotEmpty { dir: Text }
+
+pub NotEmpty is Shown {
+  fn text(self) -> Text { "{@dir} isn't empty, so no store was made there" }
+}
+
+pub fn create(dir: Path, segment_bytes: SegmentBytes) {
+  io.make_folders(dir)
+  _lock = manifest.lock(dir)
+  if not io.walk(dir, is_left_by_create).all(entry => is_left_by_create(entry.name)) {
+    fail NotEmpty { dir: dir.display() }
+  }
+
+  // The random digest sets this store's history apart from every other's.
+  digest = Random.bytes(8).le64(0) else panic("eight bytes hold a u64")
+  head = Stamp { id: history.origin, digest }
+  empty = Snapshot { stamp: head, calendar: Calendar {} }
+  empty.save(dir, :checkpoint)
+  var state = Manifest { segment_bytes, head, checkpoint: head, catalog: Catalog {} }
+  state.save(dir)
+}
+
+// Whether an interrupted `create` may have left this path, which is relative to the store.
+fn is_left_by_create(path: Str) -> Bool {
+  file_trees.is_unfinished(path.cut_last('/').1 else path) or files.Kind.all.any(kind => {
+    kind is not :segment
+      and (path == kind.folder or path == "{FileId { kind, commit: history.origin }}")
+  })
+}
+
+// Returns the calendar as of the latest commit. Writers go on while it's being read.
+pub fn current(dir: Path) -> Snapshot {
+  lock = manifest.lock(dir, shared: true)
+  state = manifest.load(dir)
+
+  // Once it's open, the checkpoint can be read even if a writer removes it.
+  checkpoint = files.open(dir, checkpoint_file(state))
+  _ = take lock
+  calendar_at_head(state, checkpoint)
+}
+
+pub fn checkpoint_file(state: Manifest) -> FileId {
+  FileId { kind: :checkpoint, commit: state.checkpoint.id }
+}
+
+fn calendar_at_head(state: Manifest, checkpoint: io.File) -> Snapshot {
+  base = snapshot.decode(checkpoint.read_all(), checkpoint_file(state), state.checkpoint)
+  calendar = base.calendar.after(state.recent) catch conflict {
+    fail Fault.damaged("the manifest doesn't fit {checkpoint_file(state)}: {conflict}")
+  }
+
+  Snapshot { stamp: state.head, calendar }
+}
+
+// Commits transactions. It keeps the calendar between them, and reads it again if anyone else has
+// committed or restored.
+pub type Writer { dir: Path, latest: Snapshot? = none }
+
+pub fn Writer.new(take dir: Path) -> Writer { Writer { dir } }
+
+// Makes all of the changes or none. The commit is durable once this returns.
+pub fn Writer.commit(edit self, changes: [Change], note: Label?) -> CommitId {
+  _lock = manifest.lock(@dir)
+  var state = manifest.load(@dir)
+  calendar = @take_calendar(state).after(changes)
+
+  id = CommitId { ..state.head.id, number: state.head.id.number + 1 }
+  record = Record { id, parent: state.head, time: Clock.now(), changes, note }
+  segment = if open_segment(@dir, state) is some(open) {
+    open.extended(@dir, record)
+  } else {
+    segments.start(@dir, record)
+  }
+
+  state.catalog.put_segment(segment)
+  now = Snapshot { stamp: segment.last_stamp(), calendar }
+  if state.recent.size + changes.size > max_recent_changes {
+    save_with_checkpoint(@dir, edit state, now)
+  } else {
+    state.head = now.stamp
+    state.recent.extend(changes)
+    state.save(@dir)
+  }
+
+  @latest = now
+  id
+}
+
+fn Writer.take_calendar(edit self, state: Manifest) -> Calendar {
+  match @latest.take() {
+    some(latest) if latest.stamp == state.head => latest.calendar
+    else => calendar_at_head(state, files.open(@dir, checkpoint_file(state))).calendar
+  }
+}
+
+// Returns the segment that the next commit should go in, or none if it should start a new one.
+fn open_segment(dir: Path, state: Manifest) -> Segment? {
+  segment = try state.catalog.segments.last()
+  if segment.last_stamp() != state.head or segment.size >= state.segment_bytes { return none }
+  _ = segment.load(dir) catch Fault(fault) {
+    io.print_error("docket: warning: {fault}. Take a backup, so that new commits can be restored")
+    return none
+  }
+
+  segment
+}
+
+// Makes `now` the current calendar, with a checkpoint of its own. The caller must hold the lock.
+pub fn save_with_checkpoint(dir: Path, edit state: Manifest, now: Snapshot) {
+  now.save(dir, :checkpoint)
+  state = Manifest { ..state, head: now.stamp, checkpoint: now.stamp, recent: [] }
+  state.save(dir)
+
+  // The commit has been made, so a failure to tidy up mustn't be reported as its failure.
+  _ = files.sweep(dir, :checkpoint, keep: Set.of([checkpoint_file(state).name()])) catch e {
+    io.print_error("docket: warning: an old checkpoint wasn't removed: {e}")
+  }
+}
