@@ -1,0 +1,49 @@
+// Helpers for the tests that run the real command on a simulated machine.
+import server/scenarios { CommandResult, main_host, read_file_bytes, run_command, write_file }
+import ./main
+
+// Runs the scene beside a new store in db/. With the default, each commit has its own segment.
+pub fn with_store(segment_bytes: Int = 1, scene: fn()) {
+  scenarios.run(main.main, autostart: false, () => {
+    _ = docket("init --segment-bytes {segment_bytes}")
+    scene()
+  })
+}
+
+// Runs a command that has to succeed without a warning, and returns what it printed.
+pub fn docket(arguments: Str, input: Str = "") -> Text {
+  outcome = run_command("db {arguments}", input: input)
+  expect outcome.stderr == "" and outcome.exit_code == 0
+  outcome.stdout
+}
+
+// Runs a command that has to be refused without touching a file, and returns the explanation.
+pub fn refusal(arguments: Str, input: Str = "") -> Text {
+  before = all_files()
+  CommandResult { exit_code, stdout, stderr } = run_command("db {arguments}", input: input)
+  expect exit_code == 1 and stdout == ""
+  expect all_files() == before
+  stderr.trim().trim_prefix("docket: ")
+}
+
+pub fn addition(id: Str) -> Text { "add {id} 2027-03-01T09:30 4B Doe" }
+
+// Adds the hearings whose ids are these words, with a commit for each.
+pub fn add_each(ids: Str) {
+  for id in ids.words() { _ = docket(addition(id)) }
+}
+
+// The ids in a listing, as words.
+pub fn listed(command: Str = "list") -> Text {
+  docket(command).lines().filter_map(line => line.split('\t').get(2)).join(" ")
+}
+
+pub fn all_files() -> Map<Text, List<u8>> { main_host().edit_disk((edit disk) => copy disk.files) }
+
+pub fn contents_of(path: Str) -> List<u8> { read_file_bytes(path) else panic("no file {path}") }
+
+pub fn damage(path: Str) {
+  var contents = contents_of(path)
+  contents[contents.size / 2] ^= 1
+  write_file(path, contents)
+}
