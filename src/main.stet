@@ -5,17 +5,19 @@ import system
 import ./calendar { Change, Hearing, Label, Slot }
 import ./history
 import ./manifest { SegmentBytes }
+import ./script
 import ./store
 
 // Keeps a court's hearing calendar in the folder STORE, and restores it to any commit.
 data Options { store: cli.File, command: Command }
 
 type Command =
-  | init(Init)                                                   // create an empty store
+  | init(Init)  // create an empty store
   | add(id: Label, when: Slot, room: Label, title: Label, Note)  // add a hearing
-  | move(id: Label, when: Slot, room: Label?, Note)              // move a hearing
-  | cancel(id: Label, Note)                                      // cancel a hearing
-  | list                                                         // print the calendar
+  | move(id: Label, when: Slot, room: Label?, Note)  // move a hearing
+  | cancel(id: Label, Note)  // cancel a hearing
+  | apply(script: cli.File?)  // run transactions from a file or standard input
+  | list  // print the calendar
 
 data Init {
   segment_bytes: SegmentBytes = 262_144,  // start a new log segment at this size
@@ -44,6 +46,18 @@ fn commit_one(dir: Path, change: Change, options: Note) {
   acknowledge("committed {id}")
 }
 
+fn apply_script(dir: Path, file: cli.File?) {
+  var writer = store.Writer.new(dir), parser = script.Parser.new()
+  io.reader_or_stdin(file?.path()).each_line(line => {
+    if parser.feed(line) is some(transaction) {
+      id = writer.commit(transaction.changes, transaction.note)
+      acknowledge("committed {id}")
+    }
+  })
+
+  parser.finish()
+}
+
 fn run(dir: Path, command: Command) {
   match command {
     :init(options) => {
@@ -54,6 +68,7 @@ fn run(dir: Path, command: Command) {
       commit_one(dir, :add(id, Hearing { slot, room, title }), note)
     :move(id, slot, room, note) => commit_one(dir, :move(id, slot, room), note)
     :cancel(id, note) => commit_one(dir, :cancel(id), note)
+    :apply(file) => apply_script(dir, file)
     :list => io.write_stdout(store.current(dir).calendar.listing())
   }
 }

@@ -1,0 +1,38 @@
+import server/scenarios { run_command }
+import ./driver { addition, docket, listed, refusal, with_store }
+
+test "any changes read back from their lines" (changes: List<Change>) {
+  var parser = Parser.new()
+  for change in changes { expect parser.feed(line_for(change)) is none }
+  expect parser.feed("commit") == Transaction { changes, note: none }
+  parser.finish()
+}
+
+test "each transaction in a script is acknowledged" with scenarios {
+  with_store(() => {
+    script = "# Monday\n{addition("a")}\n{addition("b")}\ncommit\n\ncancel a\ncommit 'settled out'"
+    expect docket("apply", script) == "committed 1:1\ncommitted 1:2\n"
+    expect listed() == "b"
+  })
+}
+
+test "a transaction with a mistake, or with no commit line, makes no change" with scenarios {
+  with_store(() => {
+    first = addition("a")
+    expect refusal("apply", "{first}\ncancel b\ncommit") == "hearing b isn't on the calendar"
+    expect refusal("apply", "{first}\nmove a noon\ncommit") == "line 2: {Problem.bad_slot.message}"
+    expect refusal("apply", "{first}\ncancel ''\ncommit") == "line 2: {Problem.bad_label.message}"
+    expect refusal("apply", "cancel 'a") == "line 1: {Problem.open_quote.message}"
+    expect refusal("apply", "cancel a b") == "line 1: {Problem.unknown_form.message}"
+    expect refusal("apply", "{first}\n") == "line 1: {Problem.uncommitted.message}"
+  })
+}
+
+test "a script stops at its first mistake, and keeps what it acknowledged" with scenarios {
+  with_store(() => {
+    script = "{addition("a")}\ncommit\n{addition("a")}\ncommit\n{addition("b")}\ncommit\n"
+    outcome = run_command("db apply", input: script)
+    expect outcome.exit_code == 1 and outcome.stdout == "committed 1:1\n"
+    expect listed() == "a"
+  })
+}
