@@ -70,17 +70,19 @@ pub fn load_copy(dir: Path, name: Str) -> Manifest {
 
 // Returns the newer of the copies that are intact.
 pub fn load(dir: Path) -> Manifest {
-  var newest: Manifest? = none, is_store = false
+  var intact = List<Manifest>(), is_store = false
   for name in copies {
-    found = load_copy(dir, name) catch Fault(fault) {
+    intact.push(load_copy(dir, name)) catch Fault(fault) {
       if fault is not :gap(_) { is_store = true }
-      continue
     }
-
-    if newest is some(other) and other.generation >= found.generation { continue }
-    newest = found
   }
 
-  if newest is none and not is_store { fail NoStore { dir: dir.display() } }
-  newest else fail Fault.damaged("neither copy of the manifest can be read")
+  if intact.is_empty() and not is_store { fail NoStore { dir: dir.display() } }
+  newest = intact.max_by(found => found.generation)
+    else fail Fault.damaged("neither copy of the manifest can be read")
+
+  // A save that was interrupted may be visible but not durable. Nobody should be shown a commit
+  // that a power cut could still take back.
+  if intact.count(found => found.generation == newest.generation) < copies.size { io.sync(dir) }
+  newest
 }

@@ -1,0 +1,84 @@
+// Kills, power cuts and disk failures at each file operation, and commands that run at once.
+import tasks
+import server/scenarios { check_concurrent, power_loss, run_command }
+import ./driver { add_each, addition, docket, listed, with_store }
+import ./main
+import ./store
+
+// A transaction that adds this many hearings.
+fn bulk_change(count: Int) -> Text {
+  List.filled_by(count, n => "{addition("bulk{n}")}\n").join("") + "commit\n"
+}
+
+fn hearing_count() -> Int { docket("list").lines().size }
+
+// Commits `count` hearings under faults, to a store that has one.
+fn check_commit_under_faults(count: Int) {
+  outcome = simulate(() => run_command("db apply", input: bulk_change(count)))
+  power_loss()
+  found = hearing_count()
+  expect found == 1 or found == 1 + count
+  if outcome.stdout != "" {
+    expect found == 1 + count
+  } else if outcome.exit_code is 1 | 3 {
+    expect found == 1
+  }
+}
+
+// Commits once more, to show that whatever the fault left behind does no harm.
+fn check_still_works() {
+  before = hearing_count()
+  add_each("later")
+  power_loss()
+  expect hearing_count() == before + 1
+}
+
+test "a commit is whole or absent, and lasts once it's acknowledged" with scenarios {
+  with_store(each(1, 100_000), () => {
+    add_each("a")
+    check_commit_under_faults(2)
+    check_still_works()
+  })
+}
+
+test "so is a commit that writes a checkpoint" with scenarios {
+  set_time_limit(120s)
+  with_store(100_000, () => {
+    add_each("a")
+    check_commit_under_faults(store.max_recent_changes)
+    check_still_works()
+  })
+}
+
+test "a commit on top of an interrupted one lasts" with scenarios {
+  with_store(100_000, () => {
+    add_each("a")
+    _ = simulate(() => run_command("db apply", input: bulk_change(2)))
+    check_still_works()
+  })
+}
+
+test "an interrupted init can be run again" with scenarios {
+  scenarios.run(main.main, autostart: false, () => {
+    outcome = simulate(() => run_command("db init"))
+    power_loss()
+    if outcome.exit_code != 0 and run_command("db list").exit_code != 0 { _ = docket("init") }
+    check_still_works()
+  })
+}
+
+test "three clerks commit at once, and each gets a commit of their own" with scenarios {
+  with_store(100_000, () => {
+    replies = simulate(only: [], () => tasks.map_index(3, n => docket(addition("h{n}"))))
+    expect replies.sorted() == ["committed 1:1\n", "committed 1:2\n", "committed 1:3\n"]
+    expect listed() == "h0 h1 h2"
+  })
+}
+
+test "a reader isn't upset by a commit that replaces the checkpoint" with scenarios {
+  with_store(() => {
+    add_each("a")
+    bulk = bulk_change(store.max_recent_changes)
+    check_concurrent("db list", "db apply", reads: ["db list"], second_input: bulk)
+  })
+}
