@@ -1,8 +1,10 @@
 // The list of the store's history, and of the files that hold it.
 import bytes { Bytes }
+import ./history { Stamp }
 import ./segments { Segment }
 
 pub data Catalog {
+  backups: List<Stamp> = [],
   segments: List<Segment> = [],  // oldest first
 }
 

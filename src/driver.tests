@@ -47,3 +47,9 @@ pub fn damage(path: Str) {
   contents[contents.size / 2] ^= 1
   write_file(path, contents)
 }
+
+// The names of the files in a folder, as words.
+pub fn names_in(folder: Str) -> Text {
+  paths = all_files().keys()
+  paths.filter_map(path => path.strip_prefix("{folder}/")).sorted().join(" ")
+}

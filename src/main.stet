@@ -2,6 +2,7 @@
 import cli
 import io
 import system
+import ./backup
 import ./calendar { Change, Hearing, Label, Slot }
 import ./history
 import ./manifest { SegmentBytes }
@@ -18,6 +19,7 @@ type Command =
   | cancel(id: Label, Note)  // cancel a hearing
   | apply(script: cli.File?)  // run transactions from a file or standard input
   | list  // print the calendar
+  | backup  // take a base backup, while writes go on
 
 data Init {
   segment_bytes: SegmentBytes = 262_144,  // start a new log segment at this size
@@ -70,6 +72,7 @@ fn run(dir: Path, command: Command) {
     :cancel(id, note) => commit_one(dir, :cancel(id), note)
     :apply(file) => apply_script(dir, file)
     :list => io.write_stdout(store.current(dir).calendar.listing())
+    :backup => acknowledge("backed up commit {backup.make(dir)}")
   }
 }
 

@@ -25,6 +25,10 @@ pub Segment is Bytes
 
 pub fn Segment.file(self) -> FileId { FileId { kind: :segment, commit: @first } }
 
+pub fn Segment.holds(self, commit: CommitId) -> Bool {
+  commit.timeline == @first.timeline and @first.number <= commit.number <= @last
+}
+
 pub fn Segment.last_stamp(self) -> Stamp {
   Stamp { id: CommitId { timeline: @first.timeline, number: @last }, digest: @digest }
 }

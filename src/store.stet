@@ -13,6 +13,8 @@ import ./snapshot { Snapshot }
 // go into a new checkpoint.
 pub const max_recent_changes = 200
 
+const files_lock = "prune.lock"
+
 pub data NotEmpty { dir: Text }
 
 pub NotEmpty is Shown {
@@ -31,16 +33,33 @@ pub fn create(dir: Path, segment_bytes: SegmentBytes) {
   head = Stamp { id: history.origin, digest }
   empty = Snapshot { stamp: head, calendar: Calendar {} }
   empty.save(dir, :checkpoint)
-  var state = Manifest { segment_bytes, head, checkpoint: head, catalog: Catalog {} }
+  empty.save(dir, :backup)
+  io.save("{dir}/{files_lock}", [])
+  var state = Manifest {
+    segment_bytes,
+    head,
+    checkpoint: head,
+    catalog: Catalog { backups: [head] },
+  }
+
   state.save(dir)
 }
 
 // Whether an interrupted `create` may have left this path, which is relative to the store.
 fn is_left_by_create(path: Str) -> Bool {
-  file_trees.is_unfinished(path.cut_last('/').1 else path) or files.Kind.all.any(kind => {
-    kind is not :segment
-      and (path == kind.folder or path == "{FileId { kind, commit: history.origin }}")
-  })
+  path == files_lock
+    or file_trees.is_unfinished(path.cut_last('/').1 else path)
+    or files.Kind.all.any(kind => {
+      kind is not :segment
+        and (path == kind.folder or path == "{FileId { kind, commit: history.origin }}")
+    })
+}
+
+// Keeps backups and segments from being pruned, without holding up writers. Pruning takes this
+// alone. Take it before the manifest's lock.
+pub fn hold_files(dir: Path, alone: Bool = false) -> io.Lock {
+  _ = manifest.load(dir)  // Locking would create the file, even in a folder that isn't a store.
+  io.lock("{dir}/{files_lock}", shared: not alone)
 }
 
 // Returns the calendar as of the latest commit. Writers go on while it's being read.
@@ -112,6 +131,10 @@ fn Writer.take_calendar(edit self, state: Manifest) -> Calendar {
 fn open_segment(dir: Path, state: Manifest) -> Segment? {
   segment = try state.catalog.segments.last()
   if segment.last_stamp() != state.head or segment.size >= state.segment_bytes { return none }
+
+  // A restore from a backup shouldn't depend on a segment that's mostly from before it.
+  if state.catalog.backups.any(backup => segment.holds(backup.id)) { return none }
+
   _ = segment.load(dir) catch Fault(fault) {
     io.print_error("docket: warning: {fault}. Take a backup, so that new commits can be restored")
     return none

@@ -1,0 +1,39 @@
+import bytes
+import server/scenarios { set_disk_fault, start_command }
+import ./driver { add_each, contents_of, docket, listed, with_store }
+import ./frame
+import ./snapshot { Snapshot }
+
+fn ids_in_backup(path: Str) -> List<Text> {
+  contents = contents_of(path)
+  payload = frame.unwrap(contents) else panic("a damaged backup")
+  image = bytes.try_decode<Snapshot>(payload) else panic("not a backup")
+  image.calendar.hearings.keys()
+}
+
+test "commits go on while a backup is stuck, and it holds just the commit that it names"
+    with scenarios {
+  with_store(100_000, () => {
+    add_each("a b")
+    set_disk_fault(:stalled("db/backups"))
+    copying = start_command("db backup")
+    expect copying.wait_for_exit(1s) is none
+
+    add_each("c")
+    expect docket("cancel a") == "committed 1:4\n"
+    set_disk_fault(:ok)
+    expect copying.wait_for_exit(1s) == 0 and copying.stdout() == "backed up commit 1:2\n"
+    expect ids_in_backup("db/backups/1-00000002.backup") == ["a", "b"]
+    expect listed() == "b c"
+  })
+}
+
+test "the commit after a backup starts a segment" with scenarios {
+  with_store(100_000, () => {
+    add_each("a")
+    _ = docket("backup")
+    add_each("b c")
+    expect driver.names_in("db/log") == "1-00000001.segment 1-00000002.segment"
+    expect driver.names_in("db/backups") == "1-00000000.backup 1-00000001.backup"
+  })
+}
