@@ -7,7 +7,7 @@ with Fs, Disk, FileInfo, FileControl = FakeDisk.new()
 fn save_two_versions() -> (List<u8>, Manifest) {
   io.make_folders("db")
   head = Stamp { id: history.origin, digest: 1 }
-  var manifest = Manifest { segment_bytes: 100, head, checkpoint: head, catalog: Catalog {} }
+  var manifest = Manifest { segment_bytes: 100, head, checkpoint: head, catalog: Catalog.new(head) }
   manifest.save("db")
   earlier = io.read("db/manifest")
   manifest.recent.push(:cancel("a"))

@@ -35,12 +35,7 @@ pub fn create(dir: Path, segment_bytes: SegmentBytes) {
   empty.save(dir, :checkpoint)
   empty.save(dir, :backup)
   io.save("{dir}/{files_lock}", [])
-  var state = Manifest {
-    segment_bytes,
-    head,
-    checkpoint: head,
-    catalog: Catalog { backups: [head] },
-  }
+  var state = Manifest { segment_bytes, head, checkpoint: head, catalog: Catalog.new(head) }
 
   state.save(dir)
 }
@@ -98,7 +93,7 @@ pub fn Writer.commit(edit self, changes: [Change], note: Label?) -> CommitId {
   var state = manifest.load(@dir)
   calendar = @take_calendar(state).after(changes)
 
-  id = CommitId { ..state.head.id, number: state.head.id.number + 1 }
+  id = state.catalog.timelines.advance()
   record = Record { id, parent: state.head, time: Clock.now(), changes, note }
   segment = if open_segment(@dir, state) is some(open) {
     open.extended(@dir, record)

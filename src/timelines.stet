@@ -1,0 +1,115 @@
+// The tree of timelines. The newest one is the current one, and only it can grow.
+import bytes { Bytes }
+import ./history { CommitId, Number }
+
+// A timeline's own commits are those after `fork`, up to `last`. Only timeline 1 has no fork.
+pub data Timeline { fork: CommitId?, last: Number }
+
+pub fn Timeline.owns(self, number: Int) -> Bool { (@fork?.number else -1) < number <= @last }
+
+// Timeline n is at index n - 1.
+pub type Timelines { pub readonly all: List<Timeline> }
+  claim @all.size > 0
+  claim every i in 0..@all.size { is_well_formed(@all, i) }
+
+pub Timelines is Bytes, Equal
+
+fn is_well_formed(all: [Timeline], index: Int) -> Bool {
+  timeline = all.get(index) else return false
+  fork = timeline.fork else return index == 0
+  fork.timeline <= index
+    and all[fork.timeline - 1].owns(fork.number)
+    and fork.number < timeline.last
+}
+
+pub fn Timelines.new() -> Timelines { Timelines { all: [Timeline { fork: none, last: 0 }] } }
+
+pub fn Timelines.has(self, commit: CommitId) -> Bool {
+  commit.timeline <= @all.size and @all[commit.timeline - 1].owns(commit.number)
+}
+
+pub fn Timelines.head(self) -> CommitId {
+  CommitId { timeline: @all.size, number: @all[@all.size - 1].last }
+}
+
+// The commit that this one was made on top of.
+pub spec fn Timelines.parent(self, commit: CommitId) -> CommitId? {
+  if commit.number == 0 or not @has(commit) { return none }
+  if @all[commit.timeline - 1].fork is some(fork) and fork.number == commit.number - 1 {
+    return fork
+  }
+
+  CommitId { ..commit, number: commit.number - 1 }
+}
+
+// What ancestry means: following parents from `later` leads to `earlier`.
+pub spec fn Timelines.leads_to(self, later: CommitId, earlier: CommitId) -> Bool {
+  claim if result {
+    later == earlier or (earlier.number < later.number and @has(earlier))
+  }
+
+  decreases later.number
+
+  later == earlier or (@parent(later) is some(parent) and @leads_to(parent, earlier))
+}
+
+// Adds a commit to the current timeline, and returns it.
+pub fn Timelines.advance(edit self) -> CommitId {
+  claim result == @head() and not (old self).has(result) and @has(result)
+  claim @parent(result) == (old self).head()
+  claim every commit: CommitId {
+    if (old self).has(commit) {
+      @has(commit) and @parent(commit) == (old self).parent(commit)
+    }
+  }
+
+  @all[@all.size - 1].last += 1
+  @head()
+}
+
+// Starts a timeline from `fork`, and returns its first commit.
+pub fn Timelines.branch(edit self, fork: CommitId) -> CommitId {
+  require @has(fork)
+  claim result == @head() and result.timeline == old @all.size + 1 and @has(result)
+  claim @parent(result) == fork
+  claim every commit: CommitId {
+    if (old self).has(commit) {
+      @has(commit) and @parent(commit) == (old self).parent(commit)
+    }
+  }
+
+  @all.push(Timeline { fork, last: fork.number + 1 })
+  @head()
+}
+
+// Whether `earlier` is `later` or one of its ancestors. It steps a timeline at a time.
+pub fn Timelines.is_ancestor(self, earlier: CommitId, later: CommitId) -> Bool {
+  require @has(later)
+  claim result == @leads_to(later, earlier)
+
+  var at = later
+  loop {
+    invariant @has(at) and @leads_to(at, earlier) == @leads_to(later, earlier)
+
+    proof skip_to_fork(self, at, earlier)
+    if @all[at.timeline - 1].fork is some(fork) and earlier.number <= fork.number {
+      at = fork
+    } else {
+      return earlier.timeline == at.timeline and earlier.number <= at.number
+    }
+  }
+}
+
+proof fn skip_to_fork(tree: Timelines, later: CommitId, earlier: CommitId) {
+  require tree.has(later)
+  claim tree.leads_to(later, earlier)
+    == if tree.all[later.timeline - 1].fork is some(fork) and earlier.number <= fork.number {
+      tree.leads_to(fork, earlier)
+    } else {
+      earlier.timeline == later.timeline and earlier.number <= later.number
+    }
+
+  decreases later.number
+
+  if tree.parent(later) is some(parent) { skip_to_fork(tree, parent, earlier) }
+}
