@@ -3,9 +3,10 @@ import cli
 import io
 import system
 import ./backup
-import ./calendar { Change, Hearing, Label, Slot }
-import ./history
+import ./calendar { Calendar, Change, Hearing, Label, Slot }
+import ./history { CommitId }
 import ./manifest { SegmentBytes }
+import ./rebuild
 import ./script
 import ./store
 
@@ -18,11 +19,15 @@ type Command =
   | move(id: Label, when: Slot, room: Label?, Note)  // move a hearing
   | cancel(id: Label, Note)  // cancel a hearing
   | apply(script: cli.File?)  // run transactions from a file or standard input
-  | list  // print the calendar
+  | list(Listing)  // print the calendar
   | backup  // take a base backup, while writes go on
 
 data Init {
   segment_bytes: SegmentBytes = 262_144,  // start a new log segment at this size
+}
+
+data Listing {
+  at: CommitId?,  // as it stood at this commit, without restoring it
 }
 
 data Note {
@@ -60,6 +65,13 @@ fn apply_script(dir: Path, file: cli.File?) {
   parser.finish()
 }
 
+fn calendar_at(dir: Path, at: CommitId?) -> Calendar {
+  target = at else return store.current(dir).calendar
+  _files = store.hold_files(dir)
+  catalog = manifest.load(dir).catalog
+  rebuild.calendar_at(dir, catalog, catalog.resolve(target)).calendar
+}
+
 fn run(dir: Path, command: Command) {
   match command {
     :init(options) => {
@@ -71,7 +83,7 @@ fn run(dir: Path, command: Command) {
     :move(id, slot, room, note) => commit_one(dir, :move(id, slot, room), note)
     :cancel(id, note) => commit_one(dir, :cancel(id), note)
     :apply(file) => apply_script(dir, file)
-    :list => io.write_stdout(store.current(dir).calendar.listing())
+    :list(options) => io.write_stdout(calendar_at(dir, options.at).listing())
     :backup => acknowledge("backed up commit {backup.make(dir)}")
   }
 }
