@@ -1,6 +1,6 @@
 // Kills, power cuts and disk failures at each file operation, and commands that run at once.
 import tasks
-import server/scenarios { check_concurrent, power_loss, run_command }
+import server/scenarios { check_concurrent, power_loss, remove_file, run_command }
 import ./driver { add_each, addition, docket, listed, with_store }
 import ./main
 import ./store
@@ -80,5 +80,42 @@ test "a reader isn't upset by a commit that replaces the checkpoint" with scenar
     add_each("a")
     bulk = bulk_change(store.max_recent_changes)
     check_concurrent("db list", "db apply", reads: ["db list"], second_input: bulk)
+  })
+}
+
+test "a restore is whole or absent, and lasts once it's acknowledged" with scenarios {
+  with_store(100_000, () => {
+    add_each("a b")
+    outcome = simulate(() => run_command("db restore 1:1"))
+    if each(true, false) { power_loss() }
+    found = listed()
+    expect found == "a" or found == "a b"
+    if outcome.stdout != "" { expect found == "a" }
+    if outcome.exit_code is 1 | 3 { expect found == "a b" }
+
+    // The timeline changed if and only if the calendar did.
+    next = if found == "a" { "2:3" } else { "1:3" }
+    expect docket(addition("c")) == "committed {next}\n"
+    _ = docket("restore 1:2")
+    power_loss()
+    expect listed() == "a b" and listed("list --at {next}") == "{found} c"
+  })
+}
+
+test "an interrupted backup does no harm, and an acknowledged one is enough" with scenarios {
+  with_store(100_000, () => {
+    add_each("a b")
+    outcome = simulate(() => run_command("db backup"))
+    power_loss()
+    check_still_works()
+    if outcome.stdout != "" { remove_file("db/log/1-00000001.segment") }
+    expect listed("list --at 1:2") == "a b" and listed("list --at 1:3") == "a b later"
+  })
+}
+
+test "a commit during a restore lands on one timeline or the other" with scenarios {
+  with_store(100_000, () => {
+    add_each("a b")
+    check_concurrent("db restore 1:1", "db {addition("c")}", reads: ["db list", "db list --at 1:3"])
   })
 }

@@ -7,6 +7,7 @@ import ./calendar { Calendar, Change, Hearing, Label, Slot }
 import ./history { CommitId }
 import ./manifest { SegmentBytes }
 import ./rebuild
+import ./restore
 import ./script
 import ./store
 
@@ -21,6 +22,7 @@ type Command =
   | apply(script: cli.File?)  // run transactions from a file or standard input
   | list(Listing)  // print the calendar
   | backup  // take a base backup, while writes go on
+  | restore(commit: CommitId, Note)  // go back to a commit, on a new timeline
 
 data Init {
   segment_bytes: SegmentBytes = 262_144,  // start a new log segment at this size
@@ -85,6 +87,10 @@ fn run(dir: Path, command: Command) {
     :apply(file) => apply_script(dir, file)
     :list(options) => io.write_stdout(calendar_at(dir, options.at).listing())
     :backup => acknowledge("backed up commit {backup.make(dir)}")
+    :restore(target, options) => {
+      restore.Restored { fork, left, head } = restore.run(dir, target, options.note)
+      acknowledge("restored {fork} as commit {head}, leaving timeline {left.timeline} at {left}")
+    }
   }
 }
 

@@ -63,7 +63,7 @@ pub fn current(dir: Path) -> Snapshot {
   state = manifest.load(dir)
 
   // Once it's open, the checkpoint can be read even if a writer removes it.
-  checkpoint = files.open(dir, checkpoint_file(state))
+  checkpoint = open_checkpoint(dir, state)
   _ = take lock
   calendar_at_head(state, checkpoint)
 }
@@ -72,10 +72,27 @@ pub fn checkpoint_file(state: Manifest) -> FileId {
   FileId { kind: :checkpoint, commit: state.checkpoint.id }
 }
 
+// The current calendar's own files can't be trusted.
+pub data Unreadable { head: CommitId, fault: Fault }
+
+pub Unreadable is Shown {
+  fn text(self) -> Text { "{@fault}. To rebuild the calendar, restore {@head}" }
+}
+
+fn open_checkpoint(dir: Path, state: Manifest) -> io.File {
+  files.open(dir, checkpoint_file(state)) catch Fault(fault) {
+    fail Unreadable { head: state.head.id, fault }
+  }
+}
+
 fn calendar_at_head(state: Manifest, checkpoint: io.File) -> Snapshot {
-  base = snapshot.decode(checkpoint.read_all(), checkpoint_file(state), state.checkpoint)
+  (file, head) = (checkpoint_file(state), state.head.id)
+  base = snapshot.decode(checkpoint.read_all(), file, state.checkpoint) catch Fault(fault) {
+    fail Unreadable { head, fault }
+  }
+
   calendar = base.calendar.after(state.recent) catch conflict {
-    fail Fault.damaged("the manifest doesn't fit {checkpoint_file(state)}: {conflict}")
+    fail Unreadable { head, fault: :damaged("the manifest doesn't fit {file}: {conflict}") }
   }
 
   Snapshot { stamp: state.head, calendar }
@@ -118,7 +135,7 @@ pub fn Writer.commit(edit self, changes: [Change], note: Label?) -> CommitId {
 fn Writer.take_calendar(edit self, state: Manifest) -> Calendar {
   match @latest.take() {
     some(latest) if latest.stamp == state.head => latest.calendar
-    else => calendar_at_head(state, files.open(@dir, checkpoint_file(state))).calendar
+    else => calendar_at_head(state, open_checkpoint(@dir, state)).calendar
   }
 }
 

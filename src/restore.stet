@@ -1,0 +1,36 @@
+// Restoring a commit, which starts a new timeline from it.
+import io
+import ./calendar { Label }
+import ./history { CommitId }
+import ./manifest
+import ./rebuild
+import ./segments { Record }
+import ./snapshot { Snapshot }
+import ./store
+
+// `left` was the latest commit before the restore, and `head` is the new timeline's first.
+pub data Restored { fork: CommitId, left: CommitId, head: CommitId }
+
+// It doesn't read the current calendar, so it also repairs one that's damaged.
+pub fn run(dir: Path, target: CommitId, note: Label?) -> Restored {
+  // Nothing is written until the whole calendar has been rebuilt.
+  claim before io.save(_, _, _) { rebuild.calendar_at returned _ }
+
+  _files = store.hold_files(dir)
+  catalog = manifest.load(dir).catalog
+  image = rebuild.calendar_at(dir, catalog, catalog.resolve(target))
+  start_timeline(dir, image, note)
+}
+
+// The new timeline's first commit changes no hearing. It records the restore, and links the
+// timeline to its fork point's digest.
+fn start_timeline(dir: Path, take image: Snapshot, note: Label?) -> Restored {
+  _lock = manifest.lock(dir)
+  var state = manifest.load(dir)  // Writers may have committed during the rebuild.
+  (fork, left) = (image.stamp, state.head.id)
+  id = state.catalog.timelines.branch(fork.id)
+  segment = segments.start(dir, Record { id, parent: fork, time: Clock.now(), changes: [], note })
+  state.catalog.put_segment(segment)
+  store.save_with_checkpoint(dir, edit state, Snapshot { ..image, stamp: segment.last_stamp() })
+  Restored { fork: fork.id, left, head: id }
+}
