@@ -7,6 +7,7 @@ import ./calendar { Calendar, Change, Hearing, Label, Slot }
 import ./history { CommitId }
 import ./manifest { SegmentBytes }
 import ./rebuild
+import ./reports
 import ./restore
 import ./script
 import ./store
@@ -21,6 +22,8 @@ type Command =
   | cancel(id: Label, Note)  // cancel a hearing
   | apply(script: cli.File?)  // run transactions from a file or standard input
   | list(Listing)  // print the calendar
+  | log(commit: CommitId?, Logging)  // list the commits that led to this one, or to the latest
+  | status  // list the timelines and backups
   | backup  // take a base backup, while writes go on
   | restore(commit: CommitId, Note)  // go back to a commit, on a new timeline
 
@@ -30,6 +33,10 @@ data Init {
 
 data Listing {
   at: CommitId?,  // as it stood at this commit, without restoring it
+}
+
+data Logging {
+  changes: Bool,  // show every change
 }
 
 data Note {
@@ -48,6 +55,8 @@ Unacknowledged is Shown {
 fn acknowledge(message: Str) {
   io.write_stdout("{message}\n") catch cause { fail Unacknowledged { message, cause } }
 }
+
+fn print(text: Str) { io.with_stdout(add => add(text)) }
 
 fn commit_one(dir: Path, change: Change, options: Note) {
   var writer = store.Writer.new(dir)
@@ -70,8 +79,19 @@ fn apply_script(dir: Path, file: cli.File?) {
 fn calendar_at(dir: Path, at: CommitId?) -> Calendar {
   target = at else return store.current(dir).calendar
   _files = store.hold_files(dir)
-  catalog = manifest.load(dir).catalog
+  catalog = store.read_manifest(dir).catalog
   rebuild.calendar_at(dir, catalog, catalog.resolve(target)).calendar
+}
+
+fn print_log(dir: Path, tip: CommitId?, options: Logging) {
+  _files = store.hold_files(dir)
+  catalog = store.read_manifest(dir).catalog
+  reports.print_log(
+    dir,
+    catalog,
+    catalog.resolve(tip else catalog.timelines.head()),
+    options.changes,
+  )
 }
 
 fn run(dir: Path, command: Command) {
@@ -85,7 +105,9 @@ fn run(dir: Path, command: Command) {
     :move(id, slot, room, note) => commit_one(dir, :move(id, slot, room), note)
     :cancel(id, note) => commit_one(dir, :cancel(id), note)
     :apply(file) => apply_script(dir, file)
-    :list(options) => io.write_stdout(calendar_at(dir, options.at).listing())
+    :list(options) => print(calendar_at(dir, options.at).listing())
+    :log(tip, options) => print_log(dir, tip, options)
+    :status => print(reports.status(store.read_manifest(dir).catalog))
     :backup => acknowledge("backed up commit {backup.make(dir)}")
     :restore(target, options) => {
       restore.Restored { fork, left, head } = restore.run(dir, target, options.note)

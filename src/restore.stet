@@ -17,7 +17,7 @@ pub fn run(dir: Path, target: CommitId, note: Label?) -> Restored {
   claim before io.save(_, _, _) { rebuild.calendar_at returned _ }
 
   _files = store.hold_files(dir)
-  catalog = manifest.load(dir).catalog
+  catalog = store.read_manifest(dir).catalog
   image = rebuild.calendar_at(dir, catalog, catalog.resolve(target))
   start_timeline(dir, image, note)
 }

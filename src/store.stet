@@ -50,10 +50,16 @@ fn is_left_by_create(path: Str) -> Bool {
     })
 }
 
+// Reads the manifest between two writers' turns.
+pub fn read_manifest(dir: Path) -> Manifest {
+  _lock = manifest.lock(dir, shared: true)
+  manifest.load(dir)
+}
+
 // Keeps backups and segments from being pruned, without holding up writers. Pruning takes this
 // alone. Take it before the manifest's lock.
 pub fn hold_files(dir: Path, alone: Bool = false) -> io.Lock {
-  _ = manifest.load(dir)  // Locking would create the file, even in a folder that isn't a store.
+  _ = read_manifest(dir)  // Locking would create the file, even in a folder that isn't a store.
   io.lock("{dir}/{files_lock}", shared: not alone)
 }
 

@@ -1,0 +1,70 @@
+// What the administrator reads to choose a commit.
+import io
+import time
+import ./catalog { Catalog }
+import ./files { Fault }
+import ./history { CommitId }
+import ./script
+import ./segments { Record }
+
+pub fn status(catalog: Catalog) -> Text {
+  var text = "latest commit {catalog.timelines.head()}\n"
+  for index, timeline in catalog.timelines.all {
+    origin = if timeline.fork is some(fork) { "forked from {fork}" } else { "the original" }
+    text += "timeline {index + 1}: {origin}, up to {index + 1}:{timeline.last}\n"
+  }
+
+  for backup in catalog.backups { text += "backup of {backup.id}\n" }
+  text
+}
+
+pub data IncompleteLog {}
+
+pub IncompleteLog is Shown {
+  fn text(self) -> Text { "the commits in those segments were left out" }
+}
+
+// Prints the logged commits in the ancestry of `tip`, oldest first. It carries on past a bad
+// segment, since that's when the administrator most needs to see the rest.
+pub fn print_log(dir: Path, catalog: Catalog, tip: CommitId, shows_changes: Bool) {
+  require catalog.timelines.has(tip)
+
+  var is_complete = true
+  io.with_stdout(
+    print => for segment in catalog.segments {
+      if not catalog.needs(0, tip, segment) { continue }
+      entries = segment.load(dir) catch Fault(fault) {
+        io.print_error("docket: warning: {fault}")
+        is_complete = false
+        continue
+      }
+
+      for entry in entries {
+        if catalog.timelines.is_ancestor(entry.record.id, tip) {
+          print(describe(entry.record, shows_changes))
+        }
+      }
+    }
+  )
+
+  if not is_complete { fail IncompleteLog {} }
+}
+
+fn describe(record: Record, shows_changes: Bool) -> Text {
+  summary = if record.parent.id.timeline != record.id.timeline {
+    "restore {record.parent.id}"
+  } else if record.changes is [only] and not shows_changes {
+    script.line_for(only)
+  } else {
+    record.changes.size.with_noun("change", "changes")
+  }
+
+  var text = "{record.id}\t{time.format_ms(record.time)}\t{summary}"
+  if record.note is some(note) { text += "\t{note}" }
+  text += "\n"
+  if shows_changes {
+    for change in record.changes { text += "\t{script.line_for(change)}\n" }
+  }
+
+  text
+}
