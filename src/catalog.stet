@@ -1,5 +1,6 @@
 // The list of the store's history, and of the files that hold it.
 import bytes { Bytes }
+import ./calendar { Label }
 import ./history { CommitId, Number, Stamp }
 import ./segments { Segment }
 import ./timelines { Timelines }
@@ -7,7 +8,8 @@ import ./timelines { Timelines }
 pub data Catalog {
   timelines: Timelines,
   backups: List<Stamp> = [],
-  segments: List<Segment> = [],  // oldest first
+  segments: List<Segment> = [],         // oldest first
+  points: Map<Text, CommitId> = Map(),  // the named restore points
 }
 
 pub Catalog is Bytes
@@ -17,21 +19,49 @@ pub fn Catalog.new(origin: Stamp) -> Catalog {
   Catalog { timelines: Timelines.new(), backups: [origin] }
 }
 
-pub type Unknown = commit(CommitId)
+pub type PointName = Label where not it.contains(":"), "can't have a colon"
+
+// How the administrator says which commit they mean.
+pub type Target = commit(CommitId) | point(PointName)
+
+pub Target is Shown, FromText {
+  misfit = "has to be a commit, such as 1:42, or a restore point's name"
+
+  fn text(self) -> Text {
+    match self {
+      :commit(id) => "{id}"
+      :point(name) => name
+    }
+  }
+
+  fn read(text: Str) -> Target? {
+    if CommitId.read(text) is some(id) { :commit(id) } else { :point(try PointName.of(text)) }
+  }
+}
+
+pub data Unknown { target: Target }
 
 pub Unknown is Shown {
   fn text(self) -> Text {
-    match self {
+    match @target {
       :commit(id) => "there's no commit {id}"
+      :point(name) => "there's no restore point {name}"
     }
   }
 }
 
-pub fn Catalog.resolve(self, target: CommitId) -> CommitId {
+// Returns the commit that the target stands for, or the latest one if there's no target.
+pub fn Catalog.resolve(self, wanted: Target?) -> CommitId {
   claim if succeeds { @timelines.has(result) }
 
-  if not @timelines.has(target) { fail Unknown.commit(target) }
-  target
+  target = wanted else return @timelines.head()
+  commit = match target {
+    :commit(id) => id
+    :point(name) => @points.get(name) else fail Unknown { target }
+  }
+
+  if not @timelines.has(commit) { fail Unknown { target } }
+  commit
 }
 
 // Records a new segment, or the new end of the latest one.

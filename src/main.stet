@@ -4,8 +4,10 @@ import io
 import system
 import ./backup
 import ./calendar { Calendar, Change, Hearing, Label, Slot }
-import ./history { CommitId }
+import ./catalog { PointName, Target }
+import ./history
 import ./manifest { SegmentBytes }
+import ./points
 import ./rebuild
 import ./reports
 import ./restore
@@ -22,17 +24,19 @@ type Command =
   | cancel(id: Label, Note)  // cancel a hearing
   | apply(script: cli.File?)  // run transactions from a file or standard input
   | list(Listing)  // print the calendar
-  | log(commit: CommitId?, Logging)  // list the commits that led to this one, or to the latest
-  | status  // list the timelines and backups
+  | log(commit: Target?, Logging)  // list the commits that led to this one, or to the latest
+  | status  // list the timelines, backups and restore points
   | backup  // take a base backup, while writes go on
-  | restore(commit: CommitId, Note)  // go back to a commit, on a new timeline
+  | restore(commit: Target, Note)  // go back to a commit, on a new timeline
+  | mark(name: PointName, commit: Target?)  // name a restore point, which pruning will spare
+  | unmark(name: PointName)  // remove a restore point's name
 
 data Init {
   segment_bytes: SegmentBytes = 262_144,  // start a new log segment at this size
 }
 
 data Listing {
-  at: CommitId?,  // as it stood at this commit, without restoring it
+  at: Target?,  // as it stood at this commit, without restoring it
 }
 
 data Logging {
@@ -76,22 +80,17 @@ fn apply_script(dir: Path, file: cli.File?) {
   parser.finish()
 }
 
-fn calendar_at(dir: Path, at: CommitId?) -> Calendar {
+fn calendar_at(dir: Path, at: Target?) -> Calendar {
   target = at else return store.current(dir).calendar
   _files = store.hold_files(dir)
   catalog = store.read_manifest(dir).catalog
   rebuild.calendar_at(dir, catalog, catalog.resolve(target)).calendar
 }
 
-fn print_log(dir: Path, tip: CommitId?, options: Logging) {
+fn print_log(dir: Path, tip: Target?, options: Logging) {
   _files = store.hold_files(dir)
   catalog = store.read_manifest(dir).catalog
-  reports.print_log(
-    dir,
-    catalog,
-    catalog.resolve(tip else catalog.timelines.head()),
-    options.changes,
-  )
+  reports.print_log(dir, catalog, catalog.resolve(tip), options.changes)
 }
 
 fn run(dir: Path, command: Command) {
@@ -112,6 +111,11 @@ fn run(dir: Path, command: Command) {
     :restore(target, options) => {
       restore.Restored { fork, left, head } = restore.run(dir, target, options.note)
       acknowledge("restored {fork} as commit {head}, leaving timeline {left.timeline} at {left}")
+    }
+    :mark(name, target) => acknowledge("marked {points.mark(dir, name, target)} as {name}")
+    :unmark(name) => {
+      points.unmark(dir, name)
+      acknowledge("unmarked {name}")
     }
   }
 }

@@ -15,6 +15,7 @@ pub fn status(catalog: Catalog) -> Text {
   }
 
   for backup in catalog.backups { text += "backup of {backup.id}\n" }
+  for name, commit in catalog.points { text += "restore point {name} at {commit}\n" }
   text
 }
 

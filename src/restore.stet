@@ -1,6 +1,7 @@
 // Restoring a commit, which starts a new timeline from it.
 import io
 import ./calendar { Label }
+import ./catalog { Target }
 import ./history { CommitId }
 import ./manifest
 import ./rebuild
@@ -12,7 +13,7 @@ import ./store
 pub data Restored { fork: CommitId, left: CommitId, head: CommitId }
 
 // It doesn't read the current calendar, so it also repairs one that's damaged.
-pub fn run(dir: Path, target: CommitId, note: Label?) -> Restored {
+pub fn run(dir: Path, target: Target, note: Label?) -> Restored {
   // Nothing is written until the whole calendar has been rebuilt.
   claim before io.save(_, _, _) { rebuild.calendar_at returned _ }
 

@@ -1,0 +1,37 @@
+// Named restore points, which pruning spares until they're unmarked.
+import ./catalog { PointName, Target, Unknown }
+import ./history { CommitId }
+import ./manifest
+import ./rebuild
+import ./store
+
+pub data NameTaken { name: Text, commit: CommitId }
+
+pub NameTaken is Shown {
+  fn text(self) -> Text { "{@name} already names commit {@commit}" }
+}
+
+// Names the target, or else the latest commit. It refuses a commit that can't be restored.
+pub fn mark(dir: Path, name: PointName, target: Target?) -> CommitId {
+  _files = store.hold_files(dir)
+  catalog = store.read_manifest(dir).catalog
+  commit = catalog.resolve(target)
+  _ = rebuild.calendar_at(dir, catalog, commit)
+
+  _lock = manifest.lock(dir)
+  var state = manifest.load(dir)
+  if state.catalog.points.get(name) is some(named) and named != commit {
+    fail NameTaken { name, commit: named }
+  }
+
+  state.catalog.points[name] = commit
+  state.save(dir)
+  commit
+}
+
+pub fn unmark(dir: Path, name: PointName) {
+  _lock = manifest.lock(dir)
+  var state = manifest.load(dir)
+  if state.catalog.points.swap_remove(name) is none { fail Unknown { target: :point(name) } }
+  state.save(dir)
+}
