@@ -119,3 +119,38 @@ test "a commit during a restore lands on one timeline or the other" with scenari
     check_concurrent("db restore 1:1", "db {addition("c")}", reads: ["db list", "db list --at 1:3"])
   })
 }
+
+// Pruning this to one commit removes a backup and two segments, and has to keep 1:1 and 1:4.
+fn with_prunable_store(scene: fn()) {
+  with_store(() => {
+    add_each("a")
+    _ = docket("mark monday")
+    add_each("b")
+    _ = docket("backup")
+    add_each("c")
+    _ = docket("backup")
+    add_each("d")
+    scene()
+    expect listed("list --at monday") == "a" and listed("list --at 1:4") == "a b c d"
+  })
+}
+
+test "an interrupted prune spares what's retained, and the next one finishes" with scenarios {
+  with_prunable_store(() => {
+    _ = simulate(() => run_command("db prune --keep-commits 1"))
+    power_loss()
+    expect listed("list --at monday") == "a" and listed("list --at 1:4") == "a b c d"
+    _ = docket("prune --keep-commits 1")
+    expect driver.names_in("db/log") == "1-00000001.segment 1-00000004.segment"
+    expect driver.names_in("db/backups") == "1-00000000.backup 1-00000003.backup"
+  })
+}
+
+test "pruning takes turns with whatever needs the files" with scenarios {
+  set_time_limit(300s)
+  other = "db {each("backup", "restore 1:2", "mark tuesday 1:2", "cancel a")}"
+  pruning = "db prune --keep-commits 1"
+  reads: List<Text> = ["db status", "db list", "db list --at 1:2", "db list --at 1:4"]
+  (first, second) = if each(true, false) { (other, pruning) } else { (pruning, other) }
+  with_prunable_store(() => check_concurrent(first, second, reads: reads))
+}

@@ -8,9 +8,11 @@ import ./catalog { PointName, Target }
 import ./history
 import ./manifest { SegmentBytes }
 import ./points
+import ./prune
 import ./rebuild
 import ./reports
 import ./restore
+import ./retention
 import ./script
 import ./store
 
@@ -30,6 +32,7 @@ type Command =
   | restore(commit: Target, Note)  // go back to a commit, on a new timeline
   | mark(name: PointName, commit: Target?)  // name a restore point, which pruning will spare
   | unmark(name: PointName)  // remove a restore point's name
+  | prune(Pruning)  // remove the files that no retained commit needs
 
 data Init {
   segment_bytes: SegmentBytes = 262_144,  // start a new log segment at this size
@@ -41,6 +44,11 @@ data Listing {
 
 data Logging {
   changes: Bool,  // show every change
+}
+
+data Pruning {
+  keep_commits: retention.Count = 1000,  // retain this many of each timeline's latest commits
+  keep_timelines: retention.Count = 3,   // do that for this many of the newest timelines
 }
 
 data Note {
@@ -93,6 +101,13 @@ fn print_log(dir: Path, tip: Target?, options: Logging) {
   reports.print_log(dir, catalog, catalog.resolve(tip), options.changes)
 }
 
+fn prune_files(dir: Path, options: Pruning) {
+  policy = retention.Policy { commits: options.keep_commits, timelines: options.keep_timelines }
+  removed = prune.run(dir, policy)
+  for path in removed { print("removed {path}\n") }
+  acknowledge("pruned {removed.size.with_noun("file", "files")}")
+}
+
 fn run(dir: Path, command: Command) {
   match command {
     :init(options) => {
@@ -117,6 +132,7 @@ fn run(dir: Path, command: Command) {
       points.unmark(dir, name)
       acknowledge("unmarked {name}")
     }
+    :prune(options) => prune_files(dir, options)
   }
 }
 

@@ -1,6 +1,6 @@
 // The tree of timelines. The newest one is the current one, and only it can grow.
 import bytes { Bytes }
-import ./history { CommitId, Number }
+import ./history { CommitId, Number, TimelineId }
 
 // A timeline's own commits are those after `fork`, up to `last`. Only timeline 1 has no fork.
 pub data Timeline { fork: CommitId?, last: Number }
@@ -28,9 +28,13 @@ pub fn Timelines.has(self, commit: CommitId) -> Bool {
   commit.timeline <= @all.size and @all[commit.timeline - 1].owns(commit.number)
 }
 
-pub fn Timelines.head(self) -> CommitId {
-  CommitId { timeline: @all.size, number: @all[@all.size - 1].last }
+pub fn Timelines.tip(self, timeline: TimelineId) -> CommitId {
+  require timeline <= @all.size
+
+  CommitId { timeline, number: @all[timeline - 1].last }
 }
+
+pub fn Timelines.head(self) -> CommitId { @tip(@all.size) }
 
 // The commit that this one was made on top of.
 pub spec fn Timelines.parent(self, commit: CommitId) -> CommitId? {
