@@ -96,9 +96,11 @@ pub spec fn Catalog.replays(self, base: Int, target: CommitId, commit: CommitId)
 // Whether this segment holds any commit that such a restore replays.
 pub fn Catalog.needs(self, base: Number, target: CommitId, segment: Segment) -> Bool {
   require @timelines.has(target)
+  claim every commit: CommitId {
+    if segment.holds(commit) and @replays(base, target, commit) { result }
+  }
 
-  // An ancestry takes in each timeline from its start, so the earliest candidate decides.
-  if segment.last <= base { return false }
-  earliest = CommitId { ..segment.first, number: max(segment.first.number, base + 1) }
-  earliest.number <= segment.last and @timelines.is_ancestor(earliest, target)
+  inherited = @timelines.last_inherited(target, segment.first.timeline) else return false
+  last = min(segment.last, inherited)
+  last > base and last >= segment.first.number
 }

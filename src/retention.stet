@@ -1,6 +1,7 @@
 // Decides which backups and segments are still needed.
 import ./catalog { Catalog }
 import ./history { CommitId, Number, Stamp }
+import ./timelines { ancestry_is_a_line }
 
 pub type Count = Int where it >= 1
 
@@ -24,40 +25,54 @@ pub spec fn starts_from(catalog: Catalog, intact: [Stamp], target: CommitId, bas
   }
 }
 
+// Whether `kept` still lists that backup, and every segment with a commit that the restore replays.
+pub spec fn spares(catalog: Catalog, kept: Catalog, target: CommitId, base: Stamp) -> Bool {
+  (not catalog.backups.has(base) or kept.backups.has(base)) and every segment in catalog.segments {
+    every commit: CommitId {
+      if segment.holds(commit) and catalog.replays(base.id.number, target, commit) {
+        kept.segments.has(segment)
+      }
+    }
+  }
+}
+
 // The commits in the ancestry of `tip`, from number `from` on.
 data Span { tip: CommitId, from: Number }
+
+spec fn Span.covers(self, catalog: Catalog, commit: CommitId) -> Bool {
+  commit.number >= @from and catalog.timelines.leads_to(@tip, commit)
+}
 
 // Returns the catalog without the files that no retained commit needs. `intact` lists the backups
 // that can be read, since a restore falls back on an older backup if a newer one is damaged.
 pub fn pruned(catalog: Catalog, policy: Policy, intact: [Stamp]) -> Catalog {
-  tested claim every target: CommitId, base: Stamp {
+  claim every target: CommitId, base: Stamp {
     if is_retained(catalog, policy, target) and starts_from(catalog, intact, target, base) {
-      (not catalog.backups.has(base) or result.backups.has(base))
-        and every segment in catalog.segments {
-          every commit: CommitId {
-            if segment.holds(commit) and catalog.replays(base.id.number, target, commit) {
-              result.segments.has(segment)
-            }
-          }
-        }
+      spares(catalog, result, target, base)
     }
   }
 
   claim identical(result, Catalog { ..catalog, backups: result.backups, segments: result.segments })
 
-  spans = retained_spans(catalog, policy).map(span => back_to_backup(catalog, intact, span))
-  Catalog {
-    ..copy catalog,
-    backups: catalog.backups.filter(backup => spans.any(span => {
-      backup.id.number >= span.from and catalog.timelines.is_ancestor(backup.id, span.tip)
-    })),
-    segments: catalog.segments.filter(segment => spans.any(span => {
-      catalog.needs(span.from, span.tip, segment)
-    })),
+  retained = retained_spans(catalog, policy)
+  var needed = List<Span>()
+  for at, span in retained {
+    invariant needed.size == at
+      and every i in 0..at { reaches_bases(catalog, intact, retained[i], needed[i]) }
+
+    needed.push(back_to_backup(catalog, intact, span))
   }
+
+  narrowed_to(catalog, needed)
 }
 
 fn retained_spans(catalog: Catalog, policy: Policy) -> List<Span> {
+  claim every commit: CommitId {
+    if is_retained(catalog, policy, commit) {
+      any span in result { span.covers(catalog, commit) }
+    }
+  }
+
   var spans = catalog.points.values().map(commit => Span { tip: commit, from: commit.number })
   count = catalog.timelines.all.size
   for index in max(count - policy.timelines, 0)..count {
@@ -68,15 +83,62 @@ fn retained_spans(catalog: Catalog, policy: Policy) -> List<Span> {
   spans
 }
 
+// Whether `wider` takes in each commit of `span`, and the backup that it's restored from.
+spec fn reaches_bases(catalog: Catalog, intact: [Stamp], span: Span, wider: Span) -> Bool {
+  every target: CommitId, base: Stamp {
+    if span.covers(catalog, target) and starts_from(catalog, intact, target, base) {
+      wider.covers(catalog, target) and wider.from <= base.id.number
+    }
+  }
+}
+
 // Stretches the span back to the backup that its first commit is restored from. With no such backup
 // it takes in the whole ancestry, in case a damaged one can be repaired.
 fn back_to_backup(catalog: Catalog, intact: [Stamp], span: Span) -> Span {
-  var from: Number = 0
-  for backup in intact {
-    if from < backup.id.number <= span.from and catalog.timelines.is_ancestor(backup.id, span.tip) {
-      from = backup.id.number
+  claim reaches_bases(catalog, intact, span, result)
+
+  usable = intact.filter(backup => {
+    backup.id.number <= span.from and catalog.timelines.is_ancestor(backup.id, span.tip)
+  })
+
+  newest = usable.max_by(backup => backup.id.number) else return Span { ..span, from: 0 }
+  prove every target: CommitId {
+    if span.covers(catalog, target) { catalog.timelines.leads_to(target, newest.id) }
+  } by {
+    ancestry_is_a_line(catalog.timelines, span.tip, target, newest.id)
+  }
+
+  Span { ..span, from: newest.id.number }
+}
+
+// Keeps the backups in these spans, and the segments that carry on from each span's start.
+fn narrowed_to(catalog: Catalog, spans: [Span]) -> Catalog {
+  claim every span in spans {
+    every target: CommitId, base: Stamp {
+      if span.covers(catalog, target)
+          and span.from <= base.id.number
+          and catalog.timelines.leads_to(target, base.id) {
+        spares(catalog, result, target, base)
+      }
     }
   }
 
-  Span { ..span, from }
+  claim identical(result, Catalog { ..catalog, backups: result.backups, segments: result.segments })
+
+  tree = catalog.timelines
+  prove every tip: CommitId, middle: CommitId, earlier: CommitId {
+    if tree.leads_to(tip, middle) and tree.leads_to(middle, earlier) { tree.leads_to(tip, earlier) }
+  } by {
+    ancestry_is_a_line(tree, tip, middle, earlier)
+  }
+
+  backups = catalog.backups.filter(backup => {
+    spans.any(span => backup.id.number >= span.from and tree.is_ancestor(backup.id, span.tip))
+  })
+
+  segments = catalog.segments.filter(segment => {
+    spans.any(span => catalog.needs(span.from, span.tip, segment))
+  })
+
+  Catalog { ..copy catalog, backups, segments }
 }

@@ -52,6 +52,7 @@ pub spec fn Timelines.leads_to(self, later: CommitId, earlier: CommitId) -> Bool
     later == earlier or (earlier.number < later.number and @has(earlier))
   }
 
+  claim if result { earlier.timeline <= later.timeline }
   decreases later.number
 
   later == earlier or (@parent(later) is some(parent) and @leads_to(parent, earlier))
@@ -86,34 +87,72 @@ pub fn Timelines.branch(edit self, fork: CommitId) -> CommitId {
   @head()
 }
 
-// Whether `earlier` is `later` or one of its ancestors. It steps a timeline at a time.
+// Returns the number of the last commit of `timeline` in the ancestry of `later`, if it has any.
+pub fn Timelines.last_inherited(self, later: CommitId, timeline: TimelineId) -> Number? {
+  require @has(later)
+  claim every commit: CommitId {
+    if commit.timeline == timeline {
+      @leads_to(later, commit) == (@has(commit) and result is some(last) and commit.number <= last)
+    }
+  }
+
+  var at = later
+  loop {
+    invariant @has(at)
+    invariant every commit: CommitId {
+      if commit.timeline == timeline { @leads_to(at, commit) == @leads_to(later, commit) }
+    }
+
+    prove every commit: CommitId { skips_to_fork(self, at, commit) } by {
+      skip_to_fork(self, at, commit)
+    }
+
+    if at.timeline == timeline { return at.number }
+    at = try @all[at.timeline - 1].fork
+  }
+}
+
+// Whether `earlier` is `later` or one of its ancestors.
 pub fn Timelines.is_ancestor(self, earlier: CommitId, later: CommitId) -> Bool {
   require @has(later)
   claim result == @leads_to(later, earlier)
 
-  var at = later
-  loop {
-    invariant @has(at) and @leads_to(at, earlier) == @leads_to(later, earlier)
+  @has(earlier)
+    and @last_inherited(later, earlier.timeline) is some(last)
+    and earlier.number <= last
+}
 
-    proof skip_to_fork(self, at, earlier)
-    if @all[at.timeline - 1].fork is some(fork) and earlier.number <= fork.number {
-      at = fork
-    } else {
-      return earlier.timeline == at.timeline and earlier.number <= at.number
-    }
-  }
+// An ancestor is either earlier on the same timeline, or an ancestor of that timeline's fork point.
+spec fn skips_to_fork(tree: Timelines, later: CommitId, earlier: CommitId) -> Bool {
+  tree.has(later)
+    and tree.leads_to(later, earlier)
+      == if earlier.timeline == later.timeline {
+        tree.has(earlier) and earlier.number <= later.number
+      } else {
+        tree.all[later.timeline - 1].fork is some(fork) and tree.leads_to(fork, earlier)
+      }
 }
 
 proof fn skip_to_fork(tree: Timelines, later: CommitId, earlier: CommitId) {
   require tree.has(later)
-  claim tree.leads_to(later, earlier)
-    == if tree.all[later.timeline - 1].fork is some(fork) and earlier.number <= fork.number {
-      tree.leads_to(fork, earlier)
-    } else {
-      earlier.timeline == later.timeline and earlier.number <= later.number
-    }
-
+  claim skips_to_fork(tree, later, earlier)
   decreases later.number
 
   if tree.parent(later) is some(parent) { skip_to_fork(tree, parent, earlier) }
+}
+
+// Of two commits in one ancestry, the later one leads to the earlier, and to nothing else.
+pub proof fn ancestry_is_a_line(
+  tree: Timelines,
+  tip: CommitId,
+  middle: CommitId,
+  earlier: CommitId,
+) {
+  claim if tree.leads_to(tip, middle) and earlier.number <= middle.number {
+    tree.leads_to(tip, earlier) == tree.leads_to(middle, earlier)
+  }
+
+  decreases tip.number
+
+  if tree.parent(tip) is some(parent) { ancestry_is_a_line(tree, parent, middle, earlier) }
 }
