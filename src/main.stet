@@ -15,6 +15,7 @@ import ./restore
 import ./retention
 import ./script
 import ./store
+import ./verify
 
 // Keeps a court's hearing calendar in the folder STORE, and restores it to any commit.
 data Options { store: cli.File, command: Command }
@@ -33,6 +34,7 @@ type Command =
   | mark(name: PointName, commit: Target?)  // name a restore point, which pruning will spare
   | unmark(name: PointName)  // remove a restore point's name
   | prune(Pruning)  // remove the files that no retained commit needs
+  | verify  // check every file, and rehearse the restores
 
 data Init {
   segment_bytes: SegmentBytes = 262_144,  // start a new log segment at this size
@@ -108,6 +110,13 @@ fn prune_files(dir: Path, options: Pruning) {
   acknowledge("pruned {removed.size.with_noun("file", "files")}")
 }
 
+fn verify_files(dir: Path) {
+  problems = verify.problems(dir)
+  for problem in problems { print("{problem}\n") }
+  if not problems.is_empty() { fail verify.Problems { count: problems.size } }
+  print("no problems found\n")
+}
+
 fn run(dir: Path, command: Command) {
   match command {
     :init(options) => {
@@ -133,6 +142,7 @@ fn run(dir: Path, command: Command) {
       acknowledge("unmarked {name}")
     }
     :prune(options) => prune_files(dir, options)
+    :verify => verify_files(dir)
   }
 }
 

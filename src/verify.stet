@@ -1,0 +1,56 @@
+// Finds damage before a restore depends on the file.
+import ./manifest
+import ./rebuild
+import ./snapshot
+import ./store
+
+pub data Problems { count: Int }
+
+pub Problems is Shown {
+  fn text(self) -> Text { "found {@count.with_noun("problem", "problems")}" }
+}
+
+// Reads every file, and rehearses restoring the latest commit and each named restore point.
+// Returns a line for each problem.
+pub fn problems(dir: Path) -> List<Text> {
+  _files = store.hold_files(dir)
+  var found = manifest_problems(dir)
+  compare_current_with_log(dir) catch e { found.push("{e}") }
+
+  catalog = store.read_manifest(dir).catalog
+  for backup in catalog.backups {
+    _ = snapshot.load(dir, :backup, backup) catch e { found.push("{e}") }
+  }
+
+  for segment in catalog.segments {
+    _ = segment.load(dir) catch e { found.push("{e}") }
+  }
+
+  for name, commit in catalog.points {
+    _ = rebuild.calendar_at(dir, catalog, commit) catch e {
+      found.push("restore point {name}: {e}")
+    }
+  }
+
+  found
+}
+
+fn manifest_problems(dir: Path) -> List<Text> {
+  _lock = manifest.lock(dir, shared: true)
+  var found = List<Text>()
+  for name in manifest.copies {
+    _ = manifest.load_copy(dir, name) catch e {
+      found.push("{e}. The next commit or backup rewrites it")
+    }
+  }
+
+  found
+}
+
+fn compare_current_with_log(dir: Path) {
+  current = store.current(dir)
+  head = current.stamp.id
+  if rebuild.calendar_at(dir, store.read_manifest(dir).catalog, head) != current {
+    fail store.Unreadable { head, fault: :damaged("the calendar differs from its log") }
+  }
+}
