@@ -45,9 +45,20 @@ pub const copies: [Str; 2] = ["manifest", "manifest.spare"]
 
 // Writers take turns. A reader holds the lock just until it has opened the checkpoint.
 pub fn lock(dir: Path, shared: Bool = false) -> io.Lock {
+  _place = wait_in_line(dir)
   io.lock("{dir}/", shared: shared) catch io.Error { reason: :missing | :not_folder, .. } {
     fail NoStore { dir: dir.display() }
   }
+}
+
+pub const turnstile = "turnstile.lock"
+
+// Those who wait for a lock only poll it, so a busy writer would take it back before they noticed.
+// Whoever is next therefore holds the turnstile, which that writer has to pass. It's only there for
+// fairness, so a folder without one just goes without.
+fn wait_in_line(dir: Path) -> io.Lock? {
+  path: Path = "{dir}/{turnstile}"
+  if io.exists(path) { io.lock(path) } else { none }
 }
 
 // The caller must hold the store's lock.

@@ -1,4 +1,5 @@
 import system { FakeDisk }
+import tasks
 import ./history
 
 with Fs, Disk, FileInfo, FileControl = FakeDisk.new()
@@ -32,4 +33,21 @@ test "a folder with no manifest is told from one with damaged manifests" {
   _ = save_two_versions()
   for name in copies { io.save("db/{name}", "scribble") }
   expect load("db") fails Fault.damaged(_)
+}
+
+test "a busy writer can't keep taking the lock back from one who's waiting" {
+  io.make_folders("db")
+  io.save("db/{turnstile}", [])
+  start = Clock.monotonic()
+  finished_after = tasks.map([100, 1], turns => {
+    if turns == 1 { _ = tasks.sleep(5ms) }
+    for _ in 0..turns {
+      _lock = lock("db")
+      _ = tasks.sleep(30_017us)
+    }
+
+    Clock.monotonic() - start
+  })
+
+  expect finished_after[1] < 100ms
 }

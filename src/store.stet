@@ -34,7 +34,7 @@ pub fn create(dir: Path, segment_bytes: SegmentBytes) {
   empty = Snapshot { stamp: head, calendar: Calendar {} }
   empty.save(dir, :checkpoint)
   empty.save(dir, :backup)
-  io.save("{dir}/{files_lock}", [])
+  for name in [files_lock, manifest.turnstile] { io.save("{dir}/{name}", []) }
   var state = Manifest { segment_bytes, head, checkpoint: head, catalog: Catalog.new(head) }
 
   state.save(dir)
@@ -43,6 +43,7 @@ pub fn create(dir: Path, segment_bytes: SegmentBytes) {
 // Whether an interrupted `create` may have left this path, which is relative to the store.
 fn is_left_by_create(path: Str) -> Bool {
   path == files_lock
+    or path == manifest.turnstile
     or file_trees.is_unfinished(path.cut_last('/').1 else path)
     or files.Kind.all.any(kind => {
       kind is not :segment
