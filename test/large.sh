@@ -1,0 +1,28 @@
+#!/bin/sh
+# Scrambles and restores a calendar of 200,000 hearings with the built program, $PROGRAM.
+set -eu
+
+docket() { "$PROGRAM" court "$@"; }
+
+docket init
+awk 'BEGIN {
+  for (n = 0; n < 200000; n++) printf "add CV-%d 2027-03-%02dT09:30 %dB Ames\n", n, n % 28 + 1, n % 40
+  print "commit"
+  for (n = 0; n < 500; n++) printf "move CV-%d 2027-04-01T10:00\ncommit\n", n
+}' > history
+docket apply history > acknowledged &
+writer=$!
+docket backup
+wait "$writer"
+[ "$(tail -n 1 acknowledged)" = 'committed 1:501' ]
+docket list > before
+[ "$(wc -l < before)" -eq 200000 ]
+
+awk 'BEGIN {
+  for (n = 0; n < 200000; n++) printf "move CV-%d 1970-01-01T00:00 nowhere\n", n
+  print "commit"
+}' | docket apply
+docket prune --keep-commits 2
+docket restore 1:501
+docket list | cmp - before
+docket verify
