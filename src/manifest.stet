@@ -63,6 +63,9 @@ fn wait_in_line(dir: Path) -> io.Lock? {
 
 // The caller must hold the store's lock.
 pub fn Manifest.save(edit self, dir: Path) {
+  claim if succeeds { io.save.calls.size == 2 and io.save never failed }
+  claim before io.save(_, _, durable) { durable }
+
   @generation += 1
   framed = frame.wrap(bytes.encode(self))
   for name in copies {

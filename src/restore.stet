@@ -1,9 +1,8 @@
 // Restoring a commit, which starts a new timeline from it.
-import io
 import ./calendar { Label }
 import ./catalog { Target }
 import ./history { CommitId }
-import ./manifest
+import ./manifest { Manifest }
 import ./rebuild
 import ./segments { Record }
 import ./snapshot { Snapshot }
@@ -15,7 +14,8 @@ pub data Restored { fork: CommitId, left: CommitId, head: CommitId }
 // It doesn't read the current calendar, so it also repairs one that's damaged.
 pub fn run(dir: Path, target: Target, note: Label?) -> Restored {
   // Nothing is written until the whole calendar has been rebuilt.
-  claim before io.save(_, _, _) { rebuild.calendar_at returned _ }
+  claim before start_timeline(_, _, _) { rebuild.calendar_at returned _ }
+  claim never uses files except [files.read, store.hold_files, store.read_manifest, start_timeline]
 
   _files = store.hold_files(dir)
   catalog = store.read_manifest(dir).catalog
@@ -26,6 +26,9 @@ pub fn run(dir: Path, target: Target, note: Label?) -> Restored {
 // The new timeline's first commit changes no hearing. It records the restore, and links the
 // timeline to its fork point's digest.
 fn start_timeline(dir: Path, take image: Snapshot, note: Label?) -> Restored {
+  claim before Manifest.save(_, _) { segments.start returned _ }
+  claim if succeeds { Manifest.save returned _ }
+
   _lock = manifest.lock(dir)
   var state = manifest.load(dir)  // Writers may have committed during the rebuild.
   (fork, left) = (image.stamp, state.head.id)

@@ -35,7 +35,7 @@ pub fn Segment.last_stamp(self) -> Stamp {
 
 // Durably starts a segment with this record, in place of any that a crash left under that name.
 pub fn start(dir: Path, record: Record) -> Segment {
-  claim if succeeds { io.save returned _ }
+  claim if succeeds { io.save(durable: true) returned _ }
 
   payload = bytes.encode(record)
   framed = frame.wrap(payload)
@@ -48,6 +48,7 @@ pub fn start(dir: Path, record: Record) -> Segment {
 
 // Durably adds this record, in place of anything that a crash left after the last commit.
 pub fn Segment.extended(self, dir: Path, record: Record) -> Segment {
+  claim if succeeds { io.Appender.add returned _ }
   claim after io.Appender.add(_, _) returned _ { fails or io.Appender.sync returned _ }
 
   payload = bytes.encode(record)

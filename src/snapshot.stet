@@ -11,6 +11,8 @@ pub data Snapshot { stamp: Stamp, calendar: Calendar }
 pub Snapshot is Bytes { is_saved = true }
 
 pub fn Snapshot.save(self, dir: Path, kind: Kind) {
+  claim if succeeds { io.save(durable: true) returned _ }
+
   io.make_folders(kind.path(dir))
   io.save(FileId { kind, commit: @stamp.id }.path(dir), frame.wrap(bytes.encode(self)))
 }

@@ -113,6 +113,9 @@ pub fn Writer.new(take dir: Path) -> Writer { Writer { dir } }
 
 // Makes all of the changes or none. The commit is durable once this returns.
 pub fn Writer.commit(edit self, changes: [Change], note: Label?) -> CommitId {
+  claim before Manifest.save(_, _) { segments.start returned _ or Segment.extended returned _ }
+  claim if succeeds { Manifest.save returned _ }
+
   _lock = manifest.lock(@dir)
   var state = manifest.load(@dir)
   calendar = @take_calendar(state).after(changes)
@@ -164,6 +167,9 @@ fn open_segment(dir: Path, state: Manifest) -> Segment? {
 
 // Makes `now` the current calendar, with a checkpoint of its own. The caller must hold the lock.
 pub fn save_with_checkpoint(dir: Path, edit state: Manifest, now: Snapshot) {
+  claim before Manifest.save(_, _) { Snapshot.save returned _ }
+  claim before io.remove(_, _) { Manifest.save returned _ }
+
   now.save(dir, :checkpoint)
   state = Manifest { ..state, head: now.stamp, checkpoint: now.stamp, recent: [] }
   state.save(dir)
