@@ -54,15 +54,7 @@ pub fn pruned(catalog: Catalog, policy: Policy, intact: [Stamp]) -> Catalog {
 
   claim identical(result, Catalog { ..catalog, backups: result.backups, segments: result.segments })
 
-  retained = retained_spans(catalog, policy)
-  var needed = List<Span>()
-  for at, span in retained {
-    invariant needed.size == at
-      and every i in 0..at { reaches_bases(catalog, intact, retained[i], needed[i]) }
-
-    needed.push(back_to_backup(catalog, intact, span))
-  }
-
+  needed = retained_spans(catalog, policy).map(span => back_to_backup(catalog, intact, span))
   narrowed_to(catalog, needed)
 }
 

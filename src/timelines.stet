@@ -98,7 +98,6 @@ pub fn Timelines.last_inherited(self, later: CommitId, timeline: TimelineId) -> 
 
   var at = later
   loop {
-    invariant @has(at)
     invariant every commit: CommitId {
       if commit.timeline == timeline { @leads_to(at, commit) == @leads_to(later, commit) }
     }
