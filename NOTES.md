@@ -22,3 +22,25 @@
    rewritten, so the history that was left can still be restored.
 6. Pruning never removes a file that a retained restore point needs.
 7. Hearings can be added, moved and cancelled while a backup is being copied.
+
+## Other rules
+- A hearing's id, room and title are any text that isn't blank and has no control characters. So is
+  a restore point's name, which also can't have a colon.
+- A hearing's time is the courthouse's own, to the minute, with no time zone. Times in the log are UTC.
+- Cancelling removes a hearing, and its id may be used again. Moving it without a room keeps its room.
+- `list` prints time, room, id and title between tabs, sorted in that order.
+- A script's lines are quoted as in a shell, and one that starts with # is a comment. Changes with no
+  `commit` line after them are refused. A script stops at its first mistake, and keeps the
+  transactions that it had already acknowledged.
+- A restore is itself a commit, the first of its timeline. A commit has one name, so the commits that
+  timeline 2 inherits from timeline 1 are still called 1:N.
+- Writes go on while a restore is rebuilding. They land on the timeline that it then leaves.
+- A segment ends once it reaches `--segment-bytes` (256 KiB unless `init` says otherwise), and after a
+  backup or a restore. A transaction is never split between segments.
+- If the latest segment is damaged or missing, a commit warns and starts a new one. Those commits
+  can't be restored, but the next backup and what follows it can.
+- A copy of the manifest that's missing or damaged is passed over. One that the disk won't read stops
+  every command until it's readable or removed, since it may be the newer copy.
+- `mark` refuses a commit that can't be restored, and a name that another commit has.
+- Nothing is pruned, and no backup is taken after `init`, unless someone asks. Pruning leaves alone
+  any file that the store didn't name. A commit that isn't retained may still be restorable.
