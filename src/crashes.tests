@@ -84,6 +84,7 @@ test "a reader isn't upset by a commit that replaces the checkpoint" with scenar
 }
 
 test "a restore is whole or absent, and lasts once it's acknowledged" with scenarios {
+  set_time_limit(120s)
   with_store(100_000, () => {
     add_each("a b")
     outcome = simulate(() => run_command("db restore 1:1"))
