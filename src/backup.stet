@@ -1,20 +1,19 @@
 // Base backups, which are copied while writers go on.
 import ./history { CommitId }
-import ./manifest { Manifest }
+import ./manifest { Turn }
 import ./snapshot { Snapshot }
 import ./store
 
 // Backs up the latest commit, and returns it. The backup counts only once the manifest lists it.
 pub fn make(dir: Path) -> CommitId {
-  claim before Manifest.save(_, _) { Snapshot.save returned _ }
+  claim before Turn.save(_, _) { Snapshot.save returned _ }
 
   _files = store.hold_files(dir)
   image = store.current(dir)
   image.save(dir, :backup)
 
-  _lock = manifest.lock(dir)
-  var state = manifest.load(dir)
+  var turn = manifest.take_turn(dir), state = turn.state
   state.catalog.backups.push_unique(image.stamp)
-  state.save(dir)
+  turn.save(state)
   image.stamp.id
 }

@@ -121,6 +121,17 @@ test "a commit during a restore lands on one timeline or the other" with scenari
   })
 }
 
+test "no command that saves the manifest saves over a commit" with scenarios {
+  set_time_limit(120s)
+  other = "db {each("backup", "mark tuesday 1:1", "unmark monday", "prune")}"
+  (first, second) = each((other, "db cancel a"), ("db cancel a", other))
+  with_store(100_000, () => {
+    add_each("a")
+    _ = docket("mark monday")
+    check_concurrent(first, second, reads: ["db status", "db list", "db verify"])
+  })
+}
+
 // Pruning this to one commit removes a backup and two segments, and has to keep 1:1 and 1:4.
 fn with_prunable_store(scene: fn()) {
   with_store(() => {

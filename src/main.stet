@@ -17,6 +17,9 @@ import ./script
 import ./store
 import ./verify
 
+// Only `init` saves a manifest without having read the one that it replaces.
+claim never uses manifest.Manifest.write except [manifest.Turn.save, store.create]
+
 // Keeps a court's hearing calendar in the folder STORE, and restores it to any commit.
 data Options { store: cli.File, command: Command }
 

@@ -14,7 +14,7 @@ pub type SegmentBytes = Int where it >= 1
 // The current calendar is `checkpoint` with the `recent` changes applied. It needs no log segment
 // or backup, so it outlives damage to those, and they can rebuild it if the checkpoint is damaged.
 pub data Manifest {
-  generation: Int = 0,  // the number of saves so far
+  generation: Int = 0,  // goes up with each save
   segment_bytes: SegmentBytes,
   head: Stamp,
   checkpoint: Stamp,
@@ -61,12 +61,36 @@ fn wait_in_line(dir: Path) -> io.Lock? {
   if io.exists(path) { io.lock(path) } else { none }
 }
 
-// The caller must hold the store's lock.
-pub fn Manifest.save(edit self, dir: Path) {
+// A writer's turn. It holds the store's lock until it's dropped, so `state` stays the latest
+// manifest. There's no other way to replace one, and so nobody can save over another's commit.
+pub type Turn { held: io.Lock, pub readonly dir: Path, pub readonly state: Manifest }
+
+pub fn take_turn(take dir: Path) -> Turn {
+  claim before load(_) { lock(shared: false) returned _ }
+  claim if succeeds { last load returned state and identical(result.state, state) }
+
+  held = lock(dir)
+  state = load(dir)
+  Turn { held, dir, state }
+}
+
+pub fn Turn.save(edit self, take next: Manifest) {
+  claim if succeeds { Manifest.write returned _ }
+
+  @state = Manifest { ..next, generation: @state.generation + 1 }
+  @state.write(@dir)
+}
+
+// Saves a new store's manifest, which `prepare` returns once it has made the store's other files.
+pub fn create<E>(dir: Path, prepare: fn() -> Manifest fails E) {
+  _lock = lock(dir)
+  prepare().write(dir)
+}
+
+fn Manifest.write(self, dir: Path) {
   claim if succeeds { io.save.calls.size == 2 and io.save never failed }
   claim before io.save(_, _, durable) { durable }
 
-  @generation += 1
   framed = frame.wrap(bytes.encode(self))
   for name in copies {
     io.save("{dir}/{name}", framed) catch cause { fail InDoubt { cause } }

@@ -8,12 +8,12 @@ with Fs, Disk, FileInfo, FileControl = FakeDisk.new()
 fn save_two_versions() -> (List<u8>, Manifest) {
   io.make_folders("db")
   head = Stamp { id: history.origin, digest: 1 }
-  var manifest = Manifest { segment_bytes: 100, head, checkpoint: head, catalog: Catalog.new(head) }
-  manifest.save("db")
+  first = Manifest { segment_bytes: 100, head, checkpoint: head, catalog: Catalog.new(head) }
+  create("db", () => first)
   earlier = io.read("db/manifest")
-  manifest.recent.push(:cancel("a"))
-  manifest.save("db")
-  (earlier, manifest)
+  var turn = take_turn("db")
+  turn.save(Manifest { ..first, segment_bytes: 200 })
+  (earlier, turn.state)
 }
 
 test "either copy may be missing, damaged or out of date" {

@@ -18,20 +18,18 @@ pub fn mark(dir: Path, name: PointName, target: Target?) -> CommitId {
   commit = catalog.resolve(target)
   _ = rebuild.calendar_at(dir, catalog, commit)
 
-  _lock = manifest.lock(dir)
-  var state = manifest.load(dir)
+  var turn = manifest.take_turn(dir), state = turn.state
   if state.catalog.points.get(name) is some(named) and named != commit {
     fail NameTaken { name, commit: named }
   }
 
   state.catalog.points[name] = commit
-  state.save(dir)
+  turn.save(state)
   commit
 }
 
 pub fn unmark(dir: Path, name: PointName) {
-  _lock = manifest.lock(dir)
-  var state = manifest.load(dir)
+  var turn = manifest.take_turn(dir), state = turn.state
   if state.catalog.points.swap_remove(name) is none { fail Unknown { target: :point(name) } }
-  state.save(dir)
+  turn.save(state)
 }

@@ -2,7 +2,7 @@
 import io
 import ./files { FileId, Kind }
 import ./history { Stamp }
-import ./manifest { Manifest }
+import ./manifest { Manifest, Turn }
 import ./retention { Policy }
 import ./snapshot
 import ./store
@@ -10,20 +10,19 @@ import ./store
 // Returns the paths that it removed, relative to the store.
 pub fn run(dir: Path, policy: Policy) -> List<Text> {
   // A crash can't leave a manifest that lists a file which pruning has removed.
-  claim before io.remove(_, _) { Manifest.save returned _ }
+  claim before io.remove(_, _) { Turn.save returned _ }
 
   _files = store.hold_files(dir, alone: true)
   intact = store.read_manifest(dir).catalog.backups.filter(backup => is_intact(dir, backup))
 
   // Writers have to wait from here, or a segment that one was starting would look like a leftover.
-  _lock = manifest.lock(dir)
-  var state = manifest.load(dir)
+  var turn = manifest.take_turn(dir), state = turn.state
   state.catalog = retention.pruned(state.catalog, policy, intact)
-  state.save(dir)
+  turn.save(state)
 
   var removed = List<Text>()
   for kind in Kind.all {
-    keep = Set.of(listed_files(state, kind).map(file => file.name()))
+    keep = Set.of(listed_files(turn.state, kind).map(file => file.name()))
     for name in files.sweep(dir, kind, keep) { removed.push("{kind.folder}/{name}") }
   }
 

@@ -2,7 +2,7 @@
 import ./calendar { Label }
 import ./catalog { Target }
 import ./history { CommitId }
-import ./manifest { Manifest }
+import ./manifest { Turn }
 import ./rebuild
 import ./segments { Record }
 import ./snapshot { Snapshot }
@@ -26,15 +26,15 @@ pub fn run(dir: Path, target: Target, note: Label?) -> Restored {
 // The new timeline's first commit changes no hearing. It records the restore, and links the
 // timeline to its fork point's digest.
 fn start_timeline(dir: Path, take image: Snapshot, note: Label?) -> Restored {
-  claim before Manifest.save(_, _) { segments.start returned _ }
-  claim if succeeds { Manifest.save returned _ }
+  claim before Turn.save(_, _) { segments.start returned _ }
+  claim if succeeds { Turn.save returned _ }
 
-  _lock = manifest.lock(dir)
-  var state = manifest.load(dir)  // Writers may have committed during the rebuild.
-  (fork, left) = (image.stamp, state.head.id)
-  id = state.catalog.timelines.branch(fork.id)
+  var turn = manifest.take_turn(dir)  // Writers may have committed during the rebuild.
+  var catalog = turn.state.catalog
+  (fork, left) = (image.stamp, turn.state.head.id)
+  id = catalog.timelines.branch(fork.id)
   segment = segments.start(dir, Record { id, parent: fork, time: Clock.now(), changes: [], note })
-  state.catalog.put_segment(segment)
-  store.save_with_checkpoint(dir, edit state, Snapshot { ..image, stamp: segment.last_stamp() })
+  catalog.put_segment(segment)
+  store.save_with_checkpoint(edit turn, catalog, Snapshot { ..image, stamp: segment.last_stamp() })
   Restored { fork: fork.id, left, head: id }
 }

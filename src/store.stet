@@ -5,7 +5,7 @@ import ./calendar { Calendar, Change, Label }
 import ./catalog { Catalog }
 import ./files { Fault, FileId }
 import ./history { CommitId, Stamp }
-import ./manifest { Manifest, SegmentBytes }
+import ./manifest { Manifest, SegmentBytes, Turn }
 import ./segments { Record, Segment }
 import ./snapshot { Snapshot }
 
@@ -23,7 +23,11 @@ pub NotEmpty is Shown {
 
 pub fn create(dir: Path, segment_bytes: SegmentBytes) {
   io.make_folders(dir)
-  _lock = manifest.lock(dir)
+  manifest.create(dir, () => lay_out(dir, segment_bytes))
+}
+
+// Makes all of a new store's files but the manifest, and returns that.
+fn lay_out(dir: Path, segment_bytes: SegmentBytes) -> Manifest {
   if not io.walk(dir, is_left_by_create).all(entry => is_left_by_create(entry.name)) {
     fail NotEmpty { dir: dir.display() }
   }
@@ -35,9 +39,7 @@ pub fn create(dir: Path, segment_bytes: SegmentBytes) {
   empty.save(dir, :checkpoint)
   empty.save(dir, :backup)
   for name in [files_lock, manifest.turnstile] { io.save("{dir}/{name}", []) }
-  var state = Manifest { segment_bytes, head, checkpoint: head, catalog: Catalog.new(head) }
-
-  state.save(dir)
+  Manifest { segment_bytes, head, checkpoint: head, catalog: Catalog.new(head) }
 }
 
 // Whether an interrupted `create` may have left this path, which is relative to the store.
@@ -113,11 +115,10 @@ pub fn Writer.new(take dir: Path) -> Writer { Writer { dir } }
 
 // Makes all of the changes or none. The commit is durable once this returns.
 pub fn Writer.commit(edit self, changes: [Change], note: Label?) -> CommitId {
-  claim before Manifest.save(_, _) { segments.start returned _ or Segment.extended returned _ }
-  claim if succeeds { Manifest.save returned _ }
+  claim before Turn.save(_, _) { segments.start returned _ or Segment.extended returned _ }
+  claim if succeeds { Turn.save returned _ }
 
-  _lock = manifest.lock(@dir)
-  var state = manifest.load(@dir)
+  var turn = manifest.take_turn(@dir), state = turn.state
   calendar = @take_calendar(state).after(changes)
 
   id = state.catalog.timelines.advance()
@@ -131,11 +132,11 @@ pub fn Writer.commit(edit self, changes: [Change], note: Label?) -> CommitId {
   state.catalog.put_segment(segment)
   now = Snapshot { stamp: segment.last_stamp(), calendar }
   if state.recent.size + changes.size > max_recent_changes {
-    save_with_checkpoint(@dir, edit state, now)
+    save_with_checkpoint(edit turn, state.catalog, now)
   } else {
     state.head = now.stamp
     state.recent.extend(changes)
-    state.save(@dir)
+    turn.save(state)
   }
 
   @latest = now
@@ -165,17 +166,17 @@ fn open_segment(dir: Path, state: Manifest) -> Segment? {
   segment
 }
 
-// Makes `now` the current calendar, with a checkpoint of its own. The caller must hold the lock.
-pub fn save_with_checkpoint(dir: Path, edit state: Manifest, now: Snapshot) {
-  claim before Manifest.save(_, _) { Snapshot.save returned _ }
-  claim before io.remove(_, _) { Manifest.save returned _ }
+// Makes `now` the current calendar, with a checkpoint of its own.
+pub fn save_with_checkpoint(edit turn: Turn, take catalog: Catalog, now: Snapshot) {
+  claim before Turn.save(_, _) { Snapshot.save returned _ }
+  claim before io.remove(_, _) { Turn.save returned _ }
 
-  now.save(dir, :checkpoint)
-  state = Manifest { ..state, head: now.stamp, checkpoint: now.stamp, recent: [] }
-  state.save(dir)
+  now.save(turn.dir, :checkpoint)
+  turn.save(Manifest { ..turn.state, head: now.stamp, checkpoint: now.stamp, recent: [], catalog })
 
   // The commit has been made, so a failure to tidy up mustn't be reported as its failure.
-  _ = files.sweep(dir, :checkpoint, keep: Set.of([checkpoint_file(state).name()])) catch e {
+  keep = Set.of([checkpoint_file(turn.state).name()])
+  _ = files.sweep(turn.dir, :checkpoint, keep) catch e {
     io.print_error("docket: warning: an old checkpoint wasn't removed: {e}")
   }
 }
