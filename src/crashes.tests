@@ -166,3 +166,18 @@ test "pruning takes turns with whatever needs the files" with scenarios {
   (first, second) = if each(true, false) { (other, pruning) } else { (pruning, other) }
   with_prunable_store(() => check_concurrent(first, second, reads: reads))
 }
+
+test "a prune can't take files from under a reader" with scenarios {
+  set_time_limit(120s)
+  reader = "db {each("list --at 1:2", "log 1:3", "verify")}"
+  with_prunable_store(() => {
+    check_concurrent(reader, "db prune --keep-commits 1", reads: ["db status"])
+  })
+}
+
+test "a commit in the middle of a verify isn't taken for damage" with scenarios {
+  with_store(100_000, () => {
+    add_each("a")
+    check_concurrent("db verify", "db cancel a", reads: ["db list"])
+  })
+}

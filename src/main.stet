@@ -95,15 +95,13 @@ fn apply_script(dir: Path, file: cli.File?) {
 
 fn calendar_at(dir: Path, at: Target?) -> Calendar {
   target = at else return store.current(dir).calendar
-  _files = store.hold_files(dir)
-  catalog = store.read_manifest(dir).catalog
-  rebuild.calendar_at(dir, catalog, catalog.resolve(target)).calendar
+  held = store.hold_files(dir)
+  rebuild.calendar_at(held, held.catalog.resolve(target)).calendar
 }
 
 fn print_log(dir: Path, tip: Target?, options: Logging) {
-  _files = store.hold_files(dir)
-  catalog = store.read_manifest(dir).catalog
-  reports.print_log(dir, catalog, catalog.resolve(tip), options.changes)
+  held = store.hold_files(dir)
+  reports.print_log(held, held.catalog.resolve(tip), options.changes)
 }
 
 fn prune_files(dir: Path, options: Pruning) {
@@ -134,7 +132,7 @@ fn run(dir: Path, command: Command) {
     :list(options) => print(calendar_at(dir, options.at).listing())
     :log(tip, options) => print_log(dir, tip, options)
     :status => print(reports.status(store.read_manifest(dir).catalog))
-    :backup => acknowledge("backed up commit {backup.make(dir)}")
+    :backup => acknowledge("backed up commit {backup.make(store.hold_files(dir))}")
     :restore(target, options) => {
       restore.Restored { fork, left, head } = restore.run(dir, target, options.note)
       acknowledge("restored {fork} as commit {head}, leaving timeline {left.timeline} at {left}")

@@ -13,10 +13,9 @@ pub NameTaken is Shown {
 
 // Names the target, or else the latest commit. It refuses a commit that can't be restored.
 pub fn mark(dir: Path, name: PointName, target: Target?) -> CommitId {
-  _files = store.hold_files(dir)
-  catalog = store.read_manifest(dir).catalog
-  commit = catalog.resolve(target)
-  _ = rebuild.calendar_at(dir, catalog, commit)
+  held = store.hold_files(dir)
+  commit = held.catalog.resolve(target)
+  _ = rebuild.calendar_at(held, commit)
 
   var turn = manifest.take_turn(dir), state = turn.state
   if state.catalog.points.get(name) is some(named) and named != commit {

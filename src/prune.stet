@@ -12,8 +12,8 @@ pub fn run(dir: Path, policy: Policy) -> List<Text> {
   // A crash can't leave a manifest that lists a file which pruning has removed.
   claim before io.remove(_, _) { Turn.save returned _ }
 
-  _files = store.hold_files(dir, alone: true)
-  intact = store.read_manifest(dir).catalog.backups.filter(backup => is_intact(dir, backup))
+  held = store.hold_files(dir, alone: true)
+  intact = held.catalog.backups.filter(backup => is_intact(dir, backup))
 
   // Writers have to wait from here, or a segment that one was starting would look like a leftover.
   var turn = manifest.take_turn(dir), state = turn.state

@@ -1,10 +1,10 @@
 // Rebuilds the calendar at any commit, from a backup and the log. It changes no file.
 import io
-import ./catalog { Catalog }
 import ./files { Fault }
 import ./history { CommitId }
 import ./segments { Entry }
 import ./snapshot { Snapshot }
+import ./store { HeldFiles }
 
 pub data Refusal { target: CommitId, fault: Fault }
 
@@ -12,24 +12,23 @@ pub Refusal is Shown {
   fn text(self) -> Text { "commit {@target} can't be restored: {@fault}" }
 }
 
-// The caller must keep the catalog's files from being pruned.
-pub fn calendar_at(dir: Path, catalog: Catalog, target: CommitId) -> Snapshot {
-  require catalog.timelines.has(target)
+pub fn calendar_at(held: HeldFiles, target: CommitId) -> Snapshot {
+  require held.catalog.timelines.has(target)
   claim if succeeds { result.stamp.id == target }
-  claim before snapshot.load(_, _, backup) { catalog.timelines.leads_to(target, backup.id) }
-  claim before replay(_, entry) { catalog.timelines.leads_to(target, entry.record.id) }
+  claim before snapshot.load(_, _, backup) { held.catalog.timelines.leads_to(target, backup.id) }
+  claim before replay(_, entry) { held.catalog.timelines.leads_to(target, entry.record.id) }
 
-  replay_log(dir, catalog, load_base(dir, catalog, target), target) catch Fault(fault) {
+  replay_log(held, load_base(held, target), target) catch Fault(fault) {
     fail Refusal { target, fault }
   }
 }
 
 // Loads the newest backup in the target's ancestry that's intact.
-fn load_base(dir: Path, catalog: Catalog, target: CommitId) -> Snapshot {
-  require catalog.timelines.has(target)
+fn load_base(held: HeldFiles, target: CommitId) -> Snapshot {
+  require held.catalog.timelines.has(target)
 
-  for backup in catalog.bases(target) {
-    return snapshot.load(dir, :backup, backup) catch e {
+  for backup in held.catalog.bases(target) {
+    return snapshot.load(held.dir, :backup, backup) catch e {
       io.print_error("docket: warning: passed over a backup: {e}")
       continue
     }
@@ -38,16 +37,16 @@ fn load_base(dir: Path, catalog: Catalog, target: CommitId) -> Snapshot {
   fail Fault.gap("no intact backup is left in its ancestry")
 }
 
-fn replay_log(dir: Path, catalog: Catalog, take base: Snapshot, target: CommitId) -> Snapshot {
-  require catalog.timelines.has(target)
+fn replay_log(held: HeldFiles, take base: Snapshot, target: CommitId) -> Snapshot {
+  require held.catalog.timelines.has(target)
 
   start = base.stamp.id.number
   var image = base
-  for segment in catalog.segments {
-    if not catalog.needs(start, target, segment) { continue }
-    for entry in segment.load(dir) {
+  for segment in held.catalog.segments {
+    if not held.catalog.needs(start, target, segment) { continue }
+    for entry in segment.load(held.dir) {
       id = entry.record.id
-      if id.number > start and catalog.timelines.is_ancestor(id, target) {
+      if id.number > start and held.catalog.timelines.is_ancestor(id, target) {
         image = replay(image, entry)
       }
     }

@@ -6,6 +6,7 @@ import ./files { Fault }
 import ./history { CommitId }
 import ./script
 import ./segments { Record }
+import ./store { HeldFiles }
 
 pub fn status(catalog: Catalog) -> Text {
   var text = "latest commit {catalog.timelines.head()}\n"
@@ -27,14 +28,15 @@ pub IncompleteLog is Shown {
 
 // Prints the logged commits in the ancestry of `tip`, oldest first. It carries on past a bad
 // segment, since that's when the administrator most needs to see the rest.
-pub fn print_log(dir: Path, catalog: Catalog, tip: CommitId, shows_changes: Bool) {
-  require catalog.timelines.has(tip)
+pub fn print_log(held: HeldFiles, tip: CommitId, shows_changes: Bool) {
+  require held.catalog.timelines.has(tip)
 
+  catalog = held.catalog
   var is_complete = true
   io.with_stdout(
     print => for segment in catalog.segments {
       if not catalog.needs(0, tip, segment) { continue }
-      entries = segment.load(dir) catch Fault(fault) {
+      entries = segment.load(held.dir) catch Fault(fault) {
         io.print_error("docket: warning: {fault}")
         is_complete = false
         continue

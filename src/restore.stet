@@ -15,11 +15,10 @@ pub data Restored { fork: CommitId, left: CommitId, head: CommitId }
 pub fn run(dir: Path, target: Target, note: Label?) -> Restored {
   // Nothing is written until the whole calendar has been rebuilt.
   claim before start_timeline(_, _, _) { rebuild.calendar_at returned _ }
-  claim never uses files except [files.read, store.hold_files, store.read_manifest, start_timeline]
+  claim never uses files except [files.read, store.hold_files, start_timeline]
 
-  _files = store.hold_files(dir)
-  catalog = store.read_manifest(dir).catalog
-  image = rebuild.calendar_at(dir, catalog, catalog.resolve(target))
+  held = store.hold_files(dir)
+  image = rebuild.calendar_at(held, held.catalog.resolve(target))
   start_timeline(dir, image, note)
 }
 

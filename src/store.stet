@@ -59,12 +59,20 @@ pub fn read_manifest(dir: Path) -> Manifest {
   manifest.load(dir)
 }
 
-// Keeps backups and segments from being pruned, without holding up writers. Pruning takes this
-// alone. Take it before the manifest's lock.
-pub fn hold_files(dir: Path, alone: Bool = false) -> io.Lock {
+// A catalog whose backups and segments can't be pruned until this is dropped. It doesn't hold up
+// writers. Whatever reads those files outside a writer's turn takes one.
+pub type HeldFiles { lock: io.Lock, pub readonly dir: Path, pub readonly catalog: Catalog }
+
+// Pruning holds the files alone. Take this before the manifest's lock.
+pub fn hold_files(take dir: Path, alone: Bool = false) -> HeldFiles {
   _ = read_manifest(dir)  // Locking would create the file, even in a folder that isn't a store.
-  io.lock("{dir}/{files_lock}", shared: not alone)
+  lock = io.lock("{dir}/{files_lock}", shared: not alone)
+  catalog = read_manifest(dir).catalog  // A prune may have finished while this was waiting.
+  HeldFiles { lock, dir, catalog }
 }
+
+// Catches up with what has been committed or backed up since the catalog was read.
+pub fn HeldFiles.refresh(edit self) { @catalog = read_manifest(@dir).catalog }
 
 // Returns the calendar as of the latest commit. Writers go on while it's being read.
 pub fn current(dir: Path) -> Snapshot {

@@ -2,7 +2,7 @@
 import ./manifest
 import ./rebuild
 import ./snapshot
-import ./store
+import ./store { HeldFiles }
 
 pub data Problems { count: Int }
 
@@ -13,11 +13,11 @@ pub Problems is Shown {
 // Reads every file, and rehearses restoring the latest commit and each named restore point.
 // Returns a line for each problem.
 pub fn problems(dir: Path) -> List<Text> {
-  _files = store.hold_files(dir)
+  var held = store.hold_files(dir)
   var found = manifest_problems(dir)
-  compare_current_with_log(dir) catch e { found.push("{e}") }
+  compare_current_with_log(edit held) catch e { found.push("{e}") }
 
-  catalog = store.read_manifest(dir).catalog
+  catalog = held.catalog
   for backup in catalog.backups {
     _ = snapshot.load(dir, :backup, backup) catch e { found.push("{e}") }
   }
@@ -27,9 +27,7 @@ pub fn problems(dir: Path) -> List<Text> {
   }
 
   for name, commit in catalog.points {
-    _ = rebuild.calendar_at(dir, catalog, commit) catch e {
-      found.push("restore point {name}: {e}")
-    }
+    _ = rebuild.calendar_at(held, commit) catch e { found.push("restore point {name}: {e}") }
   }
 
   found
@@ -47,10 +45,11 @@ fn manifest_problems(dir: Path) -> List<Text> {
   found
 }
 
-fn compare_current_with_log(dir: Path) {
-  current = store.current(dir)
+fn compare_current_with_log(edit held: HeldFiles) {
+  current = store.current(held.dir)
   head = current.stamp.id
-  if rebuild.calendar_at(dir, store.read_manifest(dir).catalog, head) != current {
+  held.refresh()
+  if rebuild.calendar_at(held, head) != current {
     fail store.Unreadable { head, fault: :damaged("the calendar differs from its log") }
   }
 }
