@@ -8,6 +8,10 @@
   segment is trusted whole or not at all. Damage in a file that the restore doesn't need is ignored.
 - **Does a damaged backup make a restore refuse?** Only if no older backup in the target's ancestry
   will do. Otherwise the restore says which backup it passed over.
+- **What if the log has a hole, so that the current calendar is the only copy of the commit that a
+  restore leaves?** The restore backs it up first, with a warning, and stops if the disk won't let
+  it. If that calendar is damaged or missing too, there's nothing to save, so it warns and goes on.
+  The commits between the hole and that backup stay out of reach, as they were before.
 - **May two hearings share a room and a time?** Yes, since the spec has no rule against it, and
   courts do list several cases for one sitting.
 
@@ -42,5 +46,7 @@
 - A copy of the manifest that's missing or damaged is passed over. One that the disk won't read stops
   every command until it's readable or removed, since it may be the newer copy.
 - `mark` refuses a commit that can't be restored, and a name that another commit has.
-- Nothing is pruned, and no backup is taken after `init`, unless someone asks. Pruning leaves alone
-  any file that the store didn't name. A commit that isn't retained may still be restorable.
+- Nothing is pruned unless someone asks. Nor is a backup taken, except by `init`, and by a restore
+  that would otherwise lose the calendar that it leaves.
+- Pruning leaves alone any file that the store didn't name. A commit that isn't retained may still
+  be restorable.

@@ -132,7 +132,7 @@ fn run(dir: Path, command: Command) {
     :list(options) => print(calendar_at(dir, options.at).listing())
     :log(tip, options) => print_log(dir, tip, options)
     :status => print(reports.status(store.read_manifest(dir).catalog))
-    :backup => acknowledge("backed up commit {backup.make(store.hold_files(dir))}")
+    :backup => acknowledge("backed up commit {backup.make(dir)}")
     :restore(target, options) => {
       restore.Restored { fork, left, head } = restore.run(dir, target, options.note)
       acknowledge("restored {fork} as commit {head}, leaving timeline {left.timeline} at {left}")

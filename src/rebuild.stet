@@ -1,7 +1,8 @@
 // Rebuilds the calendar at any commit, from a backup and the log. It changes no file.
 import io
+import ./catalog { Catalog }
 import ./files { Fault }
-import ./history { CommitId }
+import ./history { CommitId, Stamp }
 import ./segments { Entry }
 import ./snapshot { Snapshot }
 import ./store { HeldFiles }
@@ -76,3 +77,25 @@ fn replay(take image: Snapshot, entry: Entry) -> Snapshot {
 }
 
 fn gap_after(reached: CommitId) -> Fault { :gap("the log after commit {reached} has been pruned") }
+
+// Whether the log has every commit that leads from `base` to `target`. If so, and `base` can be
+// restored, then so can `target`. It's much cheaper than rebuilding the calendar to find out.
+pub fn log_reaches(dir: Path, catalog: Catalog, base: Stamp, target: CommitId) -> Bool {
+  require catalog.timelines.has(target)
+
+  if not catalog.timelines.is_ancestor(base.id, target) { return false }
+  var reached = base
+  for segment in catalog.segments {
+    if not catalog.needs(base.id.number, target, segment) { continue }
+    entries = segment.load(dir) catch _ { return false }
+    for entry in entries {
+      id = entry.record.id
+      if id.number > base.id.number and catalog.timelines.is_ancestor(id, target) {
+        if entry.record.parent != reached { return false }
+        reached = entry.stamp()
+      }
+    }
+  }
+
+  reached.id == target
+}

@@ -1,38 +1,88 @@
 // Restoring a commit, which starts a new timeline from it.
+import io
+import ./backup
 import ./calendar { Label }
 import ./catalog { Target }
-import ./history { CommitId }
+import ./history { CommitId, Stamp }
 import ./manifest { Turn }
 import ./rebuild
 import ./segments { Record }
 import ./snapshot { Snapshot }
-import ./store
+import ./store { HeldFiles }
 
 // `left` was the latest commit before the restore, and `head` is the new timeline's first.
 pub data Restored { fork: CommitId, left: CommitId, head: CommitId }
 
-// It doesn't read the current calendar, so it also repairs one that's damaged.
+// It doesn't need the current calendar, so it also repairs one that's damaged.
 pub fn run(dir: Path, target: Target, note: Label?) -> Restored {
   // Nothing is written until the whole calendar has been rebuilt.
   claim before start_timeline(_, _, _) { rebuild.calendar_at returned _ }
-  claim never uses files except [files.read, store.hold_files, start_timeline]
+  claim before backup.add(_, _) { rebuild.calendar_at returned _ }
+  claim before start_timeline(_, _, _) { last can_leave returned true }
+  claim never uses files except [files.read, io.lock, io.sync, backup.add, start_timeline]
 
-  held = store.hold_files(dir)
+  var held = store.hold_files(dir)
   image = rebuild.calendar_at(held, held.catalog.resolve(target))
-  start_timeline(dir, image, note)
+  loop {
+    secured = secure_latest(edit held, image.stamp)
+    var turn = manifest.take_turn(dir)
+    if can_leave(turn, secured) { return start_timeline(edit turn, image, note) }
+  }
+}
+
+// A commit that can be restored, or one of which no copy is left.
+type Secured = restorable(Stamp) | lost(CommitId)
+
+// A restore replaces the current calendar, which is the only copy of the latest commit if the log
+// has a hole. This backs it up in that case, while writers go on. `fork` is known to be restorable.
+fn secure_latest(edit held: HeldFiles, fork: Stamp) -> Secured {
+  head = store.read_manifest(held.dir).head
+  held.refresh()
+
+  // Following the log from the fork is quickest, unless a later backup saves reading most of it.
+  has_later_backup = held.catalog.bases(head.id).any(base => base.id.number > fork.id.number)
+  if not has_later_backup and rebuild.log_reaches(held.dir, held.catalog, fork, head.id) {
+    return :restorable(head)
+  }
+
+  _ = rebuild.calendar_at(held, head.id) catch hole {
+    latest = store.current(held.dir) catch store.Unreadable(unreadable) {
+      io.print_error("docket: warning: {hole}, and its calendar is lost too: {unreadable.fault}")
+      return :lost(unreadable.head)
+    }
+
+    // If another restore has come first, it has dealt with the hole.
+    if latest.stamp.id.timeline != head.id.timeline { return :restorable(fork) }
+
+    backup.add(held, latest)
+    io.print_error("docket: warning: {hole}. Backed up commit {latest.stamp.id} before leaving it")
+    return :restorable(latest.stamp)
+  }
+
+  :restorable(head)
+}
+
+// Whether replacing the current calendar loses nothing. Others may have committed or restored since
+// it was secured.
+fn can_leave(turn: Turn, secured: Secured) -> Bool {
+  head = turn.state.head.id
+  match secured {
+    :restorable(stamp) => rebuild.log_reaches(turn.dir, turn.state.catalog, stamp, head)
+    :lost(commit) => commit == head
+  }
 }
 
 // The new timeline's first commit changes no hearing. It records the restore, and links the
 // timeline to its fork point's digest.
-fn start_timeline(dir: Path, take image: Snapshot, note: Label?) -> Restored {
+fn start_timeline(edit turn: Turn, take image: Snapshot, note: Label?) -> Restored {
   claim before Turn.save(_, _) { segments.start returned _ }
   claim if succeeds { Turn.save returned _ }
 
-  var turn = manifest.take_turn(dir)  // Writers may have committed during the rebuild.
   var catalog = turn.state.catalog
   (fork, left) = (image.stamp, turn.state.head.id)
   id = catalog.timelines.branch(fork.id)
-  segment = segments.start(dir, Record { id, parent: fork, time: Clock.now(), changes: [], note })
+  record = Record { id, parent: fork, time: Clock.now(), changes: [], note }
+  segment = segments.start(turn.dir, record)
   catalog.put_segment(segment)
   store.save_with_checkpoint(edit turn, catalog, Snapshot { ..image, stamp: segment.last_stamp() })
   Restored { fork: fork.id, left, head: id }
