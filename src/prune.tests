@@ -63,3 +63,28 @@ test "pruning removes a crash's leftovers, but not other people's files" with sc
     expect docket("prune") == "removed log/1-00000001.segment\npruned 1 file\n"
   })
 }
+
+test "a plain prune retains exactly the last 1,000 commits" with scenarios {
+  set_time_limit(120s)
+  with_store(4000, () => {
+    add_with_backups("a b c")
+    _ = docket("apply", "move a 2027-03-01T09:30\ncommit\n".repeat(998))
+    expect docket("status").starts_with("latest commit 1:1001\n")
+    _ = docket("prune")
+    expect listed("list --at 1:2") == "a b" and listed("list --at 1:1001") == "a b c"
+    expect refusal("restore 1:1").ends_with("gap: no intact backup is left in its ancestry")
+  })
+}
+
+test "a plain prune retains exactly the 3 newest timelines" with scenarios {
+  with_store(() => {
+    add_each("a")
+    for id in "b c d".words() {
+      _ = docket("restore 1:0")
+      add_each(id)
+    }
+
+    expect docket("prune") == "removed log/1-00000001.segment\npruned 1 file\n"
+    expect listed("list --at 2:2") == "b" and listed("list --at 3:2") == "c"
+  })
+}
