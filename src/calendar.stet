@@ -89,10 +89,43 @@ pub fn Calendar.apply(edit self, change: Change) {
   }
 }
 
+// What these changes, made one after another, leave listed under this id.
+pub spec fn Calendar.hearing_after(self, changes: [Change], id: Text) -> Hearing? {
+  last = changes.last() else return @hearings.get(id)
+  before = @hearing_after(changes[..changes.size - 1], id)
+  if last.id() != id { return before }
+  match last {
+    :add(_, hearing) => hearing
+    :move(_, slot, room) => before.map(was => Hearing { ..was, slot, room: room else was.room })
+    :cancel(_) => none
+  }
+}
+
+// Whether `later` is this calendar with all of these changes made, in order, and no others.
+pub spec fn Calendar.becomes(self, changes: [Change], later: Calendar) -> Bool {
+  every id: Text { later.hearings.get(id) == @hearing_after(changes, id) }
+}
+
+// Whether, in its turn, each add finds its id free, and each move or cancel finds its hearing.
+pub spec fn Calendar.accepts(self, changes: [Change]) -> Bool {
+  every at, change in changes {
+    (change is :add(_, _)) == (@hearing_after(changes[..at], change.id()) is none)
+  }
+}
+
 // Applies a transaction. It consumes the calendar, so that a failure can't leave a half-changed
 // one.
 pub fn Calendar.after(take self, changes: [Change]) -> Calendar {
-  for change in changes { @apply(change) }
+  claim succeeds == (old self).accepts(changes)
+  claim if succeeds { (old self).becomes(changes, result) }
+
+  for at, change in changes {
+    invariant (old self).becomes(changes[..at], self)
+    invariant (old self).accepts(changes[..at])
+
+    @apply(change)
+  }
+
   self
 }
 
