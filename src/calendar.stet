@@ -129,6 +129,21 @@ pub fn Calendar.after(take self, changes: [Change]) -> Calendar {
   self
 }
 
+// Making some changes and then more is the same as making them all.
+pub proof fn changes_add_up(start: Calendar, first: [Change], middle: Calendar, more: [Change]) {
+  require start.becomes(first, middle)
+  claim every id: Text {
+    middle.hearing_after(more, id) == start.hearing_after(first + more, id)
+  }
+
+  decreases more.size
+
+  if more.size > 0 {
+    changes_add_up(start, first, middle, more[..more.size - 1])
+    prove (first + more)[..first.size + more.size - 1] == first + more[..more.size - 1]
+  }
+}
+
 // One line for each hearing, in order of time, room and id.
 pub fn Calendar.listing(self) -> Text {
   var rows =

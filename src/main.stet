@@ -96,7 +96,7 @@ fn apply_script(dir: Path, file: cli.File?) {
 fn calendar_at(dir: Path, at: Target?) -> Calendar {
   target = at else return store.current(dir).calendar
   held = store.hold_files(dir)
-  rebuild.calendar_at(held, held.catalog.resolve(target)).calendar
+  rebuild.calendar_at(held, held.catalog.resolve(target)).image.calendar
 }
 
 fn print_log(dir: Path, tip: Target?, options: Logging) {

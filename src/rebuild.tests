@@ -1,5 +1,6 @@
 import server/scenarios { remove_file, run_command }
 import ./driver { add_each, damage, docket, listed, refusal, with_store }
+import ./history
 
 test "the calendar can be listed as it stood at any commit" with scenarios {
   with_store(each(1, 200, 100_000), () => {
@@ -40,4 +41,33 @@ test "an older backup stands in for a damaged one, if there is one" with scenari
     remove_file("db/backups/1-00000000.backup")
     expect refusal("list --at 1:2").ends_with("gap: no intact backup is left in its ancestry")
   })
+}
+
+test "a log that was pruned in the middle is a gap" with scenarios {
+  with_store(() => {
+    add_each("a")
+    _ = docket("mark monday")
+    add_each("b")
+    _ = docket("backup")
+    add_each("c")
+    _ = docket("prune --keep-commits 1")
+    remove_file("db/backups/1-00000002.backup")
+    expect refusal("restore 1:3").ends_with("gap: the log after commit 1:1 has been pruned")
+  })
+}
+
+fn stamp(number: history.Number, digest: u64) -> Stamp {
+  Stamp { id: CommitId { timeline: 1, number }, digest }
+}
+
+fn record_on(parent: Stamp, number: history.Number) -> Record {
+  Record { id: stamp(number, 0).id, parent, time: Moment.epoch(), changes: [], note: none }
+}
+
+test "a record is replayed only on the very commit before it" {
+  reached = stamp(4, 99)
+  expect check_follows(record_on(reached, 5), reached) succeeds
+  expect check_follows(record_on(stamp(4, 98), 5), reached) fails Fault.wrong_branch(_)
+  expect check_follows(record_on(reached, 4), reached) fails Fault.wrong_branch(_)
+  expect check_follows(record_on(each(reached, stamp(5, 99)), 6), reached) fails Fault.gap(_)
 }

@@ -22,7 +22,7 @@ pub fn run(dir: Path, target: Target, note: Label?) -> Restored {
   claim never uses files except [files.read, io.lock, io.sync, backup.add, start_timeline]
 
   var held = store.hold_files(dir)
-  image = rebuild.calendar_at(held, held.catalog.resolve(target))
+  image = rebuild.calendar_at(held, held.catalog.resolve(target)).image
   loop {
     secured = secure_latest(edit held, image.stamp)
     var turn = manifest.take_turn(dir)

@@ -49,7 +49,7 @@ fn compare_current_with_log(edit held: HeldFiles) {
   current = store.current(held.dir)
   head = current.stamp.id
   held.refresh()
-  if rebuild.calendar_at(held, head) != current {
+  if rebuild.calendar_at(held, head).image != current {
     fail store.Unreadable { head, fault: :damaged("the calendar differs from its log") }
   }
 }
