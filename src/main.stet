@@ -76,6 +76,8 @@ fn acknowledge(message: Str) {
 fn print(text: Str) { io.with_stdout(add => add(text)) }
 
 fn commit_one(dir: Path, change: Change, options: Note) {
+  claim before acknowledge(_) { store.Writer.commit returned _ }
+
   var writer = store.Writer.new(dir)
   id = writer.commit([change], options.note)
   acknowledge("committed {id}")
@@ -84,6 +86,8 @@ fn commit_one(dir: Path, change: Change, options: Note) {
 fn apply_script(dir: Path, file: cli.File?) {
   var writer = store.Writer.new(dir), parser = script.Parser.new()
   io.reader_or_stdin(file?.path()).each_line(line => {
+    claim before acknowledge(_) { store.Writer.commit returned _ }
+
     if parser.feed(line) is some(transaction) {
       id = writer.commit(transaction.changes, transaction.note)
       acknowledge("committed {id}")

@@ -7,7 +7,7 @@ import ./calendar { Change }
 import ./catalog { Catalog }
 import ./files { Fault }
 import ./frame
-import ./history { Stamp }
+import ./history { CommitId, Stamp }
 
 pub type SegmentBytes = Int where it >= 1
 
@@ -74,7 +74,28 @@ pub fn take_turn(take dir: Path) -> Turn {
   Turn { held, dir, state }
 }
 
+// Whether `next` has all of these commits with the same parents, and either the same current
+// calendar or one that belongs to a new commit.
+pub spec fn Manifest.is_kept_by(self, next: Manifest) -> Bool {
+  (was, now) = (@catalog.timelines, next.catalog.timelines)
+  keeps_commits = every commit: CommitId {
+    if was.has(commit) { now.has(commit) and now.parent(commit) == was.parent(commit) }
+  }
+
+  keeps_commits
+    and if identical(now, was) {
+      next.head == @head and next.checkpoint == @checkpoint and next.recent == @recent
+    } else {
+      next.head.id == now.head() and not was.has(next.head.id)
+    }
+}
+
 pub fn Turn.save(edit self, take next: Manifest) {
+  proved require @state.is_kept_by(next)
+  claim before Manifest.write(written, _) {
+    identical(written, Manifest { ..next, generation: old @state.generation + 1 })
+  }
+
   claim if succeeds { Manifest.write returned _ }
 
   @state = Manifest { ..next, generation: @state.generation + 1 }

@@ -2,7 +2,7 @@
 import io
 import ./backup
 import ./calendar { Label }
-import ./catalog { Target }
+import ./catalog { Catalog, Target }
 import ./history { CommitId, Stamp }
 import ./manifest { Turn }
 import ./rebuild
@@ -16,7 +16,13 @@ pub data Restored { fork: CommitId, left: CommitId, head: CommitId }
 // It doesn't need the current calendar, so it also repairs one that's damaged.
 pub fn run(dir: Path, target: Target, note: Label?) -> Restored {
   // Nothing is written until the whole calendar has been rebuilt.
-  claim before start_timeline(_, _, _) { rebuild.calendar_at returned _ }
+  claim before start_timeline(_, image, _) {
+    any rebuild.calendar_at(_, commit) returned rebuilt {
+      identical(image, rebuilt.image)
+        and any Catalog.resolve(_, asked) returned found { asked == target and found == commit }
+    }
+  }
+
   claim before backup.add(_, _) { rebuild.calendar_at returned _ }
   claim before start_timeline(_, _, _) { last can_leave returned true }
   claim never uses files except [files.read, io.lock, io.sync, backup.add, start_timeline]
@@ -77,6 +83,20 @@ fn can_leave(turn: Turn, secured: Secured) -> Bool {
 fn start_timeline(edit turn: Turn, take image: Snapshot, note: Label?) -> Restored {
   claim before Turn.save(_, _) { segments.start returned _ }
   claim if succeeds { Turn.save returned _ }
+
+  // The new current calendar is the rebuilt one, on a new timeline that forks from its commit.
+  claim before Turn.save(_, next) {
+    tree = next.catalog.timelines
+    tree.all.size == old turn.state.catalog.timelines.all.size + 1
+      and tree.parent(next.head.id) == image.stamp.id
+      and next.checkpoint == next.head
+      and next.recent.is_empty()
+      and any Snapshot.save(saved, _, kind) returned _ {
+        kind is :checkpoint
+          and saved.stamp == next.head
+          and identical(saved.calendar, image.calendar)
+      }
+  }
 
   var catalog = turn.state.catalog
   (fork, left) = (image.stamp, turn.state.head.id)

@@ -103,6 +103,12 @@ fn open_checkpoint(dir: Path, state: Manifest) -> io.File {
 }
 
 fn calendar_at_head(state: Manifest, checkpoint: io.File) -> Snapshot {
+  claim if succeeds {
+    result.stamp == state.head and any snapshot.decode(_, _, _) returned base {
+      base.stamp == state.checkpoint and base.calendar.becomes(state.recent, result.calendar)
+    }
+  }
+
   (file, head) = (checkpoint_file(state), state.head.id)
   base = snapshot.decode(checkpoint.read_all(), file, state.checkpoint) catch Fault(fault) {
     fail Unreadable { head, fault }
@@ -126,6 +132,13 @@ pub fn Writer.commit(edit self, changes: [Change], note: Label?) -> CommitId {
   claim before Turn.save(_, _) { segments.start returned _ or Segment.extended returned _ }
   claim if succeeds { Turn.save returned _ }
 
+  // The log, the manifest and any new checkpoint each get the whole transaction.
+  claim before segments.start(_, record) { records_next(record, changes) }
+  claim before Segment.extended(_, _, record) { records_next(record, changes) }
+  claim before Turn.save(turn, next) {
+    adds_to_recent(turn.state, changes, next) or has_checkpoint_with(changes, next)
+  }
+
   var turn = manifest.take_turn(@dir), state = turn.state
   calendar = @take_calendar(state).after(changes)
 
@@ -138,7 +151,7 @@ pub fn Writer.commit(edit self, changes: [Change], note: Label?) -> CommitId {
   }
 
   state.catalog.put_segment(segment)
-  now = Snapshot { stamp: segment.last_stamp(), calendar }
+  now = Snapshot { stamp: Stamp { id, digest: segment.digest }, calendar }
   if state.recent.size + changes.size > max_recent_changes {
     save_with_checkpoint(edit turn, state.catalog, now)
   } else {
@@ -149,6 +162,26 @@ pub fn Writer.commit(edit self, changes: [Change], note: Label?) -> CommitId {
 
   @latest = now
   id
+}
+
+// Whether this record has these changes, and follows the latest commit.
+spec fn records_next(record: Record, changes: [Change]) -> Bool {
+  record.changes == changes and last manifest.load returned state and record.parent == state.head
+}
+
+spec fn adds_to_recent(state: Manifest, changes: [Change], next: Manifest) -> Bool {
+  next.checkpoint == state.checkpoint and next.recent == state.recent + changes
+}
+
+// Whether the calendar of `next` is a checkpoint, which was saved with these changes made.
+spec fn has_checkpoint_with(changes: [Change], next: Manifest) -> Bool {
+  next.checkpoint == next.head
+    and next.recent.is_empty()
+    and any Snapshot.save(saved, _, kind) returned _ {
+      kind is :checkpoint
+        and saved.stamp == next.head
+        and any Writer.take_calendar(_, _) returned was { was.becomes(changes, saved.calendar) }
+    }
 }
 
 fn Writer.take_calendar(edit self, state: Manifest) -> Calendar {
@@ -176,6 +209,8 @@ fn open_segment(dir: Path, state: Manifest) -> Segment? {
 
 // Makes `now` the current calendar, with a checkpoint of its own.
 pub fn save_with_checkpoint(edit turn: Turn, take catalog: Catalog, now: Snapshot) {
+  proved require turn.state.is_kept_by(Manifest { ..turn.state, head: now.stamp, catalog })
+  proved require not identical(catalog.timelines, turn.state.catalog.timelines)
   claim before Turn.save(_, _) { Snapshot.save returned _ }
   claim before io.remove(_, _) { Turn.save returned _ }
 
