@@ -47,12 +47,19 @@ pub fn open(dir: Path, file: FileId) -> io.File {
 // Removes the files of this kind that aren't to be kept, and any that a crash left unfinished.
 // Files that the store didn't name are left alone. Returns the names of those that it removed.
 pub fn sweep(dir: Path, kind: Kind, keep: Set<Text>) -> List<Text> {
+  claim before remove(_, from, name) { from == kind and not keep.has(name) }
+  claim never uses io.remove except [remove]
+
   folder = kind.path(dir)
   names = io.list_names(folder) catch io.Error { reason: :missing, .. } { return [] }
   unwanted = names.filter(name => kind.owns(name) and not keep.has(name))
-  for name in unwanted { io.remove("{folder}/{name}", durable: false) }
+  for name in unwanted { remove(dir, kind, name) }
   io.sync(folder)
   unwanted
+}
+
+fn remove(dir: Path, kind: Kind, name: Text) {
+  io.remove("{kind.path(dir)}/{name}", durable: false)
 }
 
 fn Kind.owns(self, name: Str) -> Bool {

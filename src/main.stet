@@ -16,9 +16,14 @@ import ./retention
 import ./script
 import ./store
 import ./verify
+import ./files
 
 // Only `init` saves a manifest without having read the one that it replaces.
 claim never uses manifest.Manifest.write except [manifest.Turn.save, store.create]
+
+// Files are removed in just two places, and each has claims about what it spares.
+claim never uses io.remove except [files.sweep]
+claim never uses files.sweep except [prune.run, store.save_with_checkpoint]
 
 // Keeps a court's hearing calendar in the folder STORE, and restores it to any commit.
 data Options { store: cli.File, command: Command }

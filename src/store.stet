@@ -213,6 +213,9 @@ pub fn save_with_checkpoint(edit turn: Turn, take catalog: Catalog, now: Snapsho
   proved require not identical(catalog.timelines, turn.state.catalog.timelines)
   claim before Turn.save(_, _) { Snapshot.save returned _ }
   claim before io.remove(_, _) { Turn.save returned _ }
+  claim before files.sweep(_, kind, keep) {
+    kind is :checkpoint and keep.has(FileId { kind, commit: now.stamp.id }.name())
+  }
 
   now.save(turn.dir, :checkpoint)
   turn.save(Manifest { ..turn.state, head: now.stamp, checkpoint: now.stamp, recent: [], catalog })
