@@ -67,6 +67,12 @@ test "an interrupted init can be run again" with scenarios {
   })
 }
 
+test "of two inits at once, one makes the store and the other is refused" with scenarios {
+  scenarios.run(main.main, autostart: false, () => {
+    check_concurrent("db init", "db init", reads: ["db verify"])
+  })
+}
+
 test "three clerks commit at once, and each gets a commit of their own" with scenarios {
   with_store(100_000, () => {
     replies = simulate(only: [], () => tasks.map_index(3, n => docket(addition("h{n}"))))

@@ -1,6 +1,6 @@
 // Everyday use of the command. The other scenario tests are in the .tests files of their features.
-import server/scenarios { remove_file, run_command, start_command, write_file }
-import ./driver { add_each, damage, docket, listed, refusal, with_store }
+import server/scenarios { remove_file, run_command, start_command, wait_for, write_file }
+import ./driver { add_each, all_files, damage, docket, listed, refusal, with_store }
 
 test "hearings are added, moved and cancelled" with scenarios {
   with_store(() => {
@@ -43,5 +43,29 @@ test "a commit whose acknowledgement is lost isn't reported as refused" with sce
     process.close_output()
     expect process.wait_for_exit(1m) == 4
     expect listed() == "a"
+  })
+}
+
+test "a script that's still running sees a restore, even to the same commit number" with scenarios {
+  with_store(() => {
+    add_each("a")
+    script = start_command("db apply")
+    script.type_text("cancel a\ncommit\n")
+    wait_for(1m, () => script.stdout() == "committed 1:2\n")
+    expect docket("restore 1:1").starts_with("restored 1:1 as commit 2:2")
+
+    script.type_text("move a 2027-04-01T10:00\ncommit\n")
+    script.close_input()
+    expect script.wait_for_exit(1m) == 0 and script.stdout() == "committed 1:2\ncommitted 2:3\n"
+  })
+}
+
+test "a folder that isn't a store is left alone" with scenarios {
+  with_store(() => {
+    write_file("papers/brief.txt", "x")
+    before = all_files()
+    command = each("backup", "restore 1:0", "mark monday", "prune", "verify", "cancel a")
+    expect run_command("papers {command}").stderr == "docket: there's no store in papers\n"
+    expect all_files() == before
   })
 }

@@ -28,6 +28,13 @@ test "either copy may be missing, damaged or out of date" {
   expect load("db") == latest
 }
 
+test "a copy that the disk won't read isn't passed over, since it may be the newer" {
+  (earlier, _) = save_two_versions()
+  io.save("db/manifest.spare", earlier)
+  Fs.denied = ["db/manifest"]
+  expect load("db") fails io.Error { reason: :denied, .. }
+}
+
 test "a folder with no manifest is told from one with damaged manifests" {
   expect load("db") fails NoStore { dir: "db" }
   _ = save_two_versions()

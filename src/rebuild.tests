@@ -1,5 +1,6 @@
-import server/scenarios { remove_file, run_command }
-import ./driver { add_each, damage, docket, listed, refusal, with_store }
+import system { FakeDisk }
+import server/scenarios { main_host, remove_file, run_command, write_file }
+import ./driver { add_each, contents_of, damage, docket, listed, refusal, with_store }
 import ./history
 
 test "the calendar can be listed as it stood at any commit" with scenarios {
@@ -70,4 +71,38 @@ test "a record is replayed only on the very commit before it" {
   expect check_follows(record_on(stamp(4, 98), 5), reached) fails Fault.wrong_branch(_)
   expect check_follows(record_on(reached, 4), reached) fails Fault.wrong_branch(_)
   expect check_follows(record_on(each(reached, stamp(5, 99)), 6), reached) fails Fault.gap(_)
+}
+
+test "a backup that the disk won't read is passed over, and pruning doesn't rely on it"
+    with scenarios {
+  with_store(() => {
+    add_each("a b")
+    _ = docket("backup")
+    main_host().edit_disk((edit disk) => disk.denied.push("db/backups/1-00000002.backup"))
+    expect run_command("db prune --keep-commits 1").stdout == "pruned 0 files\n"
+    outcome = run_command("db list --at 1:2")
+    expect outcome.stdout == docket("list") and outcome.stderr.contains("passed over a backup")
+  })
+}
+
+test "even an empty backup is refused if it's another store's" with scenarios {
+  with_store(() => {
+    expect run_command("twin init").exit_code == 0
+    write_file("db/backups/1-00000000.backup", contents_of("twin/backups/1-00000000.backup"))
+    expect refusal("restore 1:0").contains("comes from another store's history")
+  })
+}
+
+test "the log reaches a commit only if no record on the way is left out"
+    with Fs, Disk, FileInfo, FileControl = FakeDisk.new() {
+  store.create("db", 1)
+  var writer = store.Writer.new("db")
+  for _ in 0..3 { _ = writer.commit([], none) }
+  var catalog = store.read_manifest("db").catalog
+  (origin, head) = (catalog.backups[0], catalog.timelines.head())
+  expect log_reaches("db", catalog, origin, head)
+  expect not log_reaches("db", catalog, Stamp { ..origin, digest: origin.digest ^ 1 }, head)
+
+  _ = catalog.segments.remove(each(0..3))
+  expect not log_reaches("db", catalog, origin, head)
 }

@@ -1,4 +1,5 @@
-import server/scenarios { remove_file, run_command, write_file }
+import system { FakeDisk }
+import server/scenarios { remove_file, run_command, set_disk_fault, start_command, write_file }
 import ./driver { add_each, contents_of, damage, docket, listed, refusal, with_store }
 
 test "a restore starts a timeline, which can be restored in turn, as can the one it left"
@@ -84,4 +85,28 @@ test "restoring the latest commit repairs a damaged calendar" with scenarios {
     expect refusal("list").ends_with("fails its checksum. To rebuild the calendar, restore 2:4")
     _ = docket("restore 2:4")
   })
+}
+
+test "commits and readers go on while a restore is rebuilding" with scenarios {
+  with_store(() => {
+    add_each("a b")
+    set_disk_fault(:stalled("db/backups"))
+    restoring = start_command("db restore 1:1")
+    expect restoring.wait_for_exit(1s) is none
+
+    add_each("c")
+    expect docket("log").lines().size == 3
+    set_disk_fault(:ok)
+    expect restoring.wait_for_exit(1s) == 0 and restoring.stdout().ends_with("at 1:3\n")
+    expect listed() == "a" and listed("list --at 1:3") == "a b c"
+  })
+}
+
+test "giving one commit up for lost doesn't let a restore leave another"
+    with Fs, Disk, FileInfo, FileControl = FakeDisk.new() {
+  store.create("db", 1)
+  var writer = store.Writer.new("db")
+  head = writer.commit([], none)
+  turn = manifest.take_turn("db")
+  expect can_leave(turn, :lost(head)) and not can_leave(turn, :lost(history.origin))
 }

@@ -76,13 +76,18 @@ pub fn HeldFiles.refresh(edit self) { @catalog = read_manifest(@dir).catalog }
 
 // Returns the calendar as of the latest commit. Writers go on while it's being read.
 pub fn current(dir: Path) -> Snapshot {
-  lock = manifest.lock(dir, shared: true)
-  state = manifest.load(dir)
+  claim never uses io.lock except [open_current]
 
-  // Once it's open, the checkpoint can be read even if a writer removes it.
-  checkpoint = open_checkpoint(dir, state)
-  _ = take lock
+  (state, checkpoint) = open_current(dir)
   calendar_at_head(state, checkpoint)
+}
+
+// Once it's open, the checkpoint can be read without the lock, even if a writer removes it.
+fn open_current(dir: Path) -> (Manifest, io.File) {
+  _lock = manifest.lock(dir, shared: true)
+  state = manifest.load(dir)
+  checkpoint = open_checkpoint(dir, state)
+  (state, checkpoint)
 }
 
 pub fn checkpoint_file(state: Manifest) -> FileId {

@@ -1,4 +1,6 @@
+import system { FakeDisk }
 import server/scenarios { remove_file, run_command }
+import ./calendar
 import ./driver { add_each, all_files, damage, docket, listed, with_store }
 
 test "the loss of any one file is reported, and the calendar survives it" with scenarios {
@@ -33,4 +35,16 @@ test "it names the restore points that damage has put out of reach" with scenari
       "restore point monday: commit 1:1 can't be restored: gap: log/1-00000001.segment is missing",
     ]
   })
+}
+
+test "it finds a current calendar that differs from the log"
+    with Fs, Disk, FileInfo, FileControl = FakeDisk.new() {
+  store.create("db", 1)
+  slot = calendar.Slot.read("2027-03-01T09:30") else panic("not a slot")
+  var writer = store.Writer.new("db")
+  _ = writer.commit([:add("a", calendar.Hearing { slot, room: "4B", title: "Doe" })], none)
+  without_changes = manifest.Manifest { ..store.read_manifest("db"), recent: [] }
+  manifest.create("db", () => without_changes)
+  expect problems("db")
+    == ["damaged: the calendar differs from its log. To rebuild the calendar, restore 1:1"]
 }
