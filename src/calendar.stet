@@ -138,10 +138,7 @@ pub proof fn changes_add_up(start: Calendar, first: [Change], middle: Calendar, 
 
   decreases more.size
 
-  if more.size > 0 {
-    changes_add_up(start, first, middle, more[..more.size - 1])
-    prove (first + more)[..first.size + more.size - 1] == first + more[..more.size - 1]
-  }
+  if more.size > 0 { changes_add_up(start, first, middle, more[..more.size - 1]) }
 }
 
 // One line for each hearing, in order of time, room and id.

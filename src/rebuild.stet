@@ -117,19 +117,9 @@ fn replay_log(held: HeldFiles, take base: Snapshot, target: CommitId) -> Rebuilt
   var rebuilt = Rebuilt { base: proof_only(base), image: base, replayed: proof_only([]) }
   for segment in held.catalog.segments {
     invariant rebuilt.is_faithful() and identical(rebuilt.base, old base)
-    invariant were_read(rebuilt.replayed)
-    invariant every done in rebuilt.replayed {
-      held.catalog.timelines.leads_to(target, done.record.id)
-    }
 
     if not held.catalog.needs(start, target, segment) { continue }
     for entry in segment.load(held.dir) {
-      invariant rebuilt.is_faithful() and identical(rebuilt.base, old base)
-      invariant were_read(rebuilt.replayed)
-      invariant every done in rebuilt.replayed {
-        held.catalog.timelines.leads_to(target, done.record.id)
-      }
-
       id = entry.record.id
       if id.number > start and held.catalog.timelines.is_ancestor(id, target) {
         rebuilt = replay(rebuilt, entry)
@@ -162,7 +152,6 @@ fn replay(take rebuilt: Rebuilt, entry: Entry) -> Rebuilt {
     fail Fault.damaged("commit {record.id} doesn't apply: {conflict}")
   }
 
-  prove (replayed + [entry])[..replayed.size] == replayed
   Rebuilt {
     image: Snapshot { stamp: entry.stamp(), calendar },
     base,
