@@ -53,6 +53,13 @@ pub Unknown is Shown {
 // Returns the commit that the target stands for, or the latest one if there's no target.
 pub fn Catalog.resolve(self, wanted: Target?) -> CommitId {
   claim if succeeds { @timelines.has(result) }
+  claim if succeeds {
+    match wanted {
+      some(:commit(id)) => result == id
+      some(:point(name)) => @points.get(name) == result
+      none => result == @timelines.head()
+    }
+  }
 
   target = wanted else return @timelines.head()
   commit = match target {

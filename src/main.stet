@@ -5,6 +5,7 @@ import system
 import ./backup
 import ./calendar { Calendar, Change, Hearing, Label, Slot }
 import ./catalog { PointName, Target }
+import ./files
 import ./history
 import ./manifest { SegmentBytes }
 import ./points
@@ -14,9 +15,23 @@ import ./reports
 import ./restore
 import ./retention
 import ./script
+import ./segments
+import ./snapshot
 import ./store
 import ./verify
-import ./files
+
+// These are all the ways in which a file is written or removed.
+claim never uses files except [
+  files.read,
+  io.lock,
+  io.sync,
+  store.create,
+  manifest.Manifest.write,
+  snapshot.Snapshot.save,
+  segments.start,
+  segments.Segment.extended,
+  files.sweep,
+]
 
 // Only `init` saves a manifest without having read the one that it replaces.
 claim never uses manifest.Manifest.write except [manifest.Turn.save, store.create]

@@ -15,7 +15,7 @@ pub data Restored { fork: CommitId, left: CommitId, head: CommitId }
 
 // It doesn't need the current calendar, so it also repairs one that's damaged.
 pub fn run(dir: Path, target: Target, note: Label?) -> Restored {
-  // Nothing is written until the whole calendar has been rebuilt.
+  // The new timeline starts from the rebuilt calendar of the commit that was asked for.
   claim before start_timeline(_, image, _) {
     any rebuild.calendar_at(_, commit) returned rebuilt {
       identical(image, rebuilt.image)
@@ -23,8 +23,11 @@ pub fn run(dir: Path, target: Target, note: Label?) -> Restored {
     }
   }
 
-  claim before backup.add(_, _) { rebuild.calendar_at returned _ }
+  claim if succeeds { start_timeline returned _ }
   claim before start_timeline(_, _, _) { last can_leave returned true }
+
+  // Nothing is written until the whole calendar has been rebuilt.
+  claim before backup.add(_, _) { rebuild.calendar_at returned _ }
   claim never uses files except [files.read, io.lock, io.sync, backup.add, start_timeline]
 
   var held = store.hold_files(dir)
