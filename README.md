@@ -48,35 +48,66 @@ commits that lead to the end of each of the 3 newest timelines, unless you pass 
 | log/ | Segments of commits. Each record has a checksum, which the next record repeats. |
 | backups/ | Full copies of the calendar. `init` makes the first. |
 
-The current calendar needs no backup or segment, so it outlives damage to them. If its checkpoint is
-damaged, restoring the latest commit rebuilds it. Each command holds the calendar in memory: with a
-million hearings, a commit or a restore takes up to a second and 400 MB.
+The current calendar needs no backup or segment, so it outlives damage to them. If such damage has
+made it the only copy of the latest commit, a restore backs it up before replacing it, and says so.
+If its checkpoint is damaged, restoring the latest commit rebuilds it.
+
+Each command holds the calendar in memory: with a million hearings, a commit or a restore takes about
+a second and 300 MB. A restore to another branch, or to before the latest backup, also rehearses the
+commit that it leaves, which adds about 0.4 s and 130 MB.
 
 ## What's proved
 
+The proofs are about what one command computes, and what it passes to the functions that read and
+write files. That those bytes read back as they were written, or survive a crash, is only tested.
+
 - An add, move or cancel does what it says and touches no other hearing. It's refused only if the
   hearing is already there (add) or isn't (move, cancel).
-- In the tree of timelines, a new commit takes an unused name and the right parent, and no earlier
-  commit's parent changes.
-- A restore loads only backups, and replays only records, from its target's ancestry. It doesn't
-  start its timeline until the rebuild has succeeded.
+- A transaction is all of its changes, in order, and nothing else. It's refused exactly when one of
+  them doesn't fit what the earlier ones left.
+- A commit puts the whole transaction in the log, and in the manifest or a new checkpoint, before it's
+  acknowledged. The current calendar is read as the checkpoint with the manifest's changes made.
+  Parsing a script, and the calendar that `apply` keeps between transactions, are only tested.
+- In the tree of timelines, a new commit takes an unused name and the right parent.
+- No command but `init` saves a manifest that drops a commit from the one it read, or changes a
+  commit's parent. Unless it adds a commit, it keeps the same checkpoint and changes.
+- A rebuilt calendar is a backup from the target's ancestry, with the record of each later commit in
+  that ancestry applied once, oldest first. A restore saves that very calendar, on a new timeline that
+  forks from the commit that was asked for, and saves nothing until the rebuild has succeeded. That
+  it succeeds whenever the files are sound is only tested.
 - The list that pruning keeps has, for every retained commit, the newest intact backup in its
-  ancestry and each segment from there to the commit. Finding the intact backups, and removing just
-  the files that aren't on the list, are only tested.
+  ancestry and each segment from there to the commit. Pruning saves that list, removes no file that's
+  on it, and counts a backup as intact only if it has just read it. That it finds every intact backup
+  and removes what's left over, and its defaults of 1,000 commits and 3 timelines, are only tested.
 - A commit, a backup or a restore writes and syncs its record or its copy before it saves the
-  manifest, and pruning saves the manifest before it removes a file. That this order survives a
-  crash is only tested.
+  manifest, and pruning saves the manifest before it removes a file.
+
+## What the compiler checks
+
+- After `init`, the manifest can only be saved through a `Turn`, which owns the writers' lock and the
+  manifest that was read under it.
+- Rebuilding a calendar, printing the log and adding a backup each take a `HeldFiles`, which owns the
+  lock that holds off a prune. That the two locks keep other commands out is only tested.
+- Files are written only by the functions listed in src/main.stet, and removed only by pruning and
+  by the tidying of old checkpoints.
 
 ## What's checked at run time
 
-Every backup and segment that's read has to pass its checksums and match the digest in the manifest.
-Every replayed record has to follow the one before, and the last has to be the target. The checksums
-(XXH64) catch accidents, not forgery.
+- Every backup and segment that's read has to pass its checksums and match the digest in the manifest.
+  Every replayed record has to follow the one before, and the last has to be the target. The checksums
+  (XXH64) catch accidents, not forgery.
+- Every restore checks that the commit it leaves can be restored, unless no copy of that is left. It's
+  proved that this check passes before the timeline starts. The check itself is only tested.
 
 ## What's only tested
 
 - No acknowledged commit is lost and nothing is left half done: simulated kills, power cuts and disk
   failures at each file operation, and real kills at random moments.
-- A restore gives exactly the calendar of its commit: generated histories against a plain model.
+- From the command line to the listing, a restore gives exactly the calendar of its commit: generated
+  histories against a plain model.
 - Gaps, damage and wrong-branch records are refused and explained, with every file left as it was.
-- Commits go on during a backup, and commands can run at the same time.
+- In generated histories that lose and damage files, no command puts a further commit out of reach,
+  apart from those that a prune doesn't retain.
+- Commits go on during a backup or a rebuild. Every command that changes a store is raced with a
+  commit, and every one that reads backups or the log is raced with a prune.
+- A store written by the first version of the program still opens and restores.
