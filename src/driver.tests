@@ -48,6 +48,9 @@ pub fn damage(path: Str) {
   write_file(path, contents)
 }
 
+// The disk refuses this file, as it would one with a bad sector.
+pub fn deny(path: Str) { main_host().edit_disk((edit disk) => disk.denied.push(path)) }
+
 // The names of the files in a folder, as words.
 pub fn names_in(folder: Str) -> Text {
   paths = all_files().keys()

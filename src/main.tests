@@ -1,6 +1,6 @@
 // Everyday use of the command. The other scenario tests are in the .tests files of their features.
 import server/scenarios { remove_file, run_command, start_command, wait_for, write_file }
-import ./driver { add_each, all_files, damage, docket, listed, refusal, with_store }
+import ./driver { add_each, all_files, damage, deny, docket, listed, refusal, with_store }
 
 test "hearings are added, moved and cancelled" with scenarios {
   with_store(() => {
@@ -34,6 +34,16 @@ test "the calendar outlives its log, and commits go on in a new segment" with sc
     expect outcome.stdout == "committed 1:3\n" and outcome.stderr.contains("Take a backup")
     add_each("c")
     expect listed() == "b c"
+  })
+}
+
+test "commits go on when the disk won't read the latest segment" with scenarios {
+  with_store(1000, () => {
+    add_each("a b")
+    deny("db/log/1-00000001.segment")
+    outcome = run_command("db cancel a")
+    expect outcome.stdout == "committed 1:3\n" and outcome.stderr.contains("Take a backup")
+    expect listed() == "b"
   })
 }
 

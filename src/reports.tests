@@ -1,5 +1,5 @@
 import server/scenarios { run_command }
-import ./driver { add_each, damage, docket, with_store }
+import ./driver { add_each, damage, deny, docket, with_store }
 
 // The lines of a log, without their times.
 fn untimed(log: Str) -> List<Text> {
@@ -32,6 +32,16 @@ test "the log carries on past a damaged segment, and says so" with scenarios {
   with_store(() => {
     add_each("a b c")
     damage("db/log/1-00000002.segment")
+    outcome = run_command("db log")
+    expect outcome.stdout.lines().map(line => line.cut('\t').0) == ["1:1", "1:3"]
+    expect outcome.exit_code == 1 and outcome.stderr.contains("log/1-00000002.segment")
+  })
+}
+
+test "it carries on past one that the disk won't read" with scenarios {
+  with_store(() => {
+    add_each("a b c")
+    deny("db/log/1-00000002.segment")
     outcome = run_command("db log")
     expect outcome.stdout.lines().map(line => line.cut('\t').0) == ["1:1", "1:3"]
     expect outcome.exit_code == 1 and outcome.stderr.contains("log/1-00000002.segment")
