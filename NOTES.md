@@ -41,8 +41,10 @@
 - Writes go on while a restore is rebuilding. They land on the timeline that it then leaves.
 - A segment ends once it reaches `--segment-bytes` (256 KiB unless `init` says otherwise), and after a
   backup or a restore. A transaction is never split between segments.
-- If the latest segment is damaged or missing, a commit warns and starts a new one. Those commits
-  can't be restored, but the next backup and what follows it can.
+- If the latest segment is damaged, missing or unreadable, a commit warns and starts a new one. Those
+  commits can't be restored, but the next backup and what follows it can.
+- `log` leaves out such a segment with a warning, prints the rest, and exits with 1. It leaves out
+  pruned commits without a word.
 - A copy of the manifest that's missing or damaged is passed over. One that the disk won't read stops
   every command until it's readable or removed, since it may be the newer copy.
 - `mark` refuses a commit that can't be restored, and a name that another commit has.

@@ -2,7 +2,6 @@
 import io
 import time
 import ./catalog { Catalog }
-import ./files { Fault }
 import ./history { CommitId }
 import ./script
 import ./segments { Record }
@@ -36,8 +35,8 @@ pub fn print_log(held: HeldFiles, tip: CommitId, shows_changes: Bool) {
   io.with_stdout(
     print => for segment in catalog.segments {
       if not catalog.needs(0, tip, segment) { continue }
-      entries = segment.load(held.dir) catch Fault(fault) {
-        io.print_error("docket: warning: {fault}")
+      entries = segment.load(held.dir) catch e {
+        io.print_error("docket: warning: {e}")
         is_complete = false
         continue
       }

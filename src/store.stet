@@ -204,8 +204,8 @@ fn open_segment(dir: Path, state: Manifest) -> Segment? {
   // A restore from a backup shouldn't depend on a segment that's mostly from before it.
   if state.catalog.backups.any(backup => segment.holds(backup.id)) { return none }
 
-  _ = segment.load(dir) catch Fault(fault) {
-    io.print_error("docket: warning: {fault}. Take a backup, so that new commits can be restored")
+  _ = segment.load(dir) catch e {
+    io.print_error("docket: warning: {e}. Take a backup, so that new commits can be restored")
     return none
   }
 
