@@ -47,6 +47,15 @@ test "commits go on when the disk won't read the latest segment" with scenarios 
   })
 }
 
+test "a commit warns of a lost latest segment even if that was full" with scenarios {
+  with_store(() => {
+    add_each("a")
+    remove_file("db/log/1-00000001.segment")
+    outcome = run_command("db cancel a")
+    expect outcome.stdout == "committed 1:2\n" and outcome.stderr.contains("Take a backup")
+  })
+}
+
 test "a commit whose acknowledgement is lost isn't reported as refused" with scenarios {
   with_store(() => {
     process = start_command("db add a 2027-03-01T09:30 4B Doe")
