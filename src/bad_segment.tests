@@ -1,8 +1,8 @@
 // Whatever is wrong with one segment, and wherever it is, the commands that can do without it do.
-import server/scenarios { remove_file, run_command, write_file }
+import server/scenarios { remove_file, run_command, set_disk_fault, start_command, write_file }
 import ./driver { add_each, addition, contents_of, damage, deny, docket, names_in, with_store }
 
-type Step = add | backup | restore
+type Step = add | backup | add_during_backup | restore
 type Steps = List<Step> where it.size <= 6
 type Harm = missing | flipped | emptied | foreign | unreadable
 
@@ -12,6 +12,15 @@ table Length  | bytes: Int {
   all_commits | 100_000
 }
 
+fn during_backup(work: fn()) {
+  set_disk_fault(:stalled("db/backups"))
+  copying = start_command("db backup")
+  expect copying.wait_for_exit(1s) is none
+  work()
+  set_disk_fault(:ok)
+  expect copying.wait_for_exit(1s) == 0
+}
+
 fn with_history(length: Length, steps: [Step], scene: fn()) {
   with_store(length.bytes, () => {
     add_each("first")
@@ -19,6 +28,7 @@ fn with_history(length: Length, steps: [Step], scene: fn()) {
       match step {
         :add => add_each("h{at}")
         :backup => _ = docket("backup")
+        :add_during_backup => during_backup(() => add_each("h{at}"))
         :restore => _ = docket("restore 1:1")
       }
     }
@@ -71,5 +81,21 @@ test "one bad segment hides only its own commits, and stops no work" (
     for command in ["cancel first", "restore 1:0", "backup", "mark monday"] {
       expect run_command("db {command}").exit_code == 0
     }
+  })
+}
+
+test "a commit after a bad segment warns exactly if it can't be restored" (
+  length: Length,
+  steps: Steps,
+  harm: Harm,
+) with scenarios {
+  set_time_limit(120s)
+  with_history(length, steps, () => {
+    harm.befall(segment_paths().last() else panic("no segment"))
+    outcome = run_command("db cancel first")
+    expect outcome.exit_code == 0
+    commit = outcome.stdout.trim().trim_prefix("committed ")
+    is_restorable = run_command("db list --at {commit}").exit_code == 0
+    expect outcome.stderr.contains("Take a backup") != is_restorable
   })
 }
