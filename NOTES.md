@@ -42,7 +42,8 @@
 - A segment ends once it reaches `--segment-bytes` (256 KiB unless `init` says otherwise), and after a
   backup or a restore. A transaction is never split between segments.
 - If the latest segment is damaged, missing or unreadable, a commit warns and starts a new one. Those
-  commits can't be restored, but the next backup and what follows it can.
+  commits can't be restored, but the next backup and what follows it can. Only that first commit
+  warns, and only `verify` looks at every older segment.
 - `log` leaves out such a segment with a warning, prints the rest, and exits with 1. It leaves out
   pruned commits without a word.
 - A copy of the manifest that's missing or damaged is passed over. One that the disk won't read stops

@@ -54,7 +54,8 @@ If its checkpoint is damaged, restoring the latest commit rebuilds it.
 
 Each command holds the calendar in memory: with a million hearings, a commit or a restore takes about
 a second and 300 MB. A restore to another branch, or to before the latest backup, also rehearses the
-commit that it leaves, which adds about 0.4 s and 130 MB.
+commit that it leaves, which adds about 0.4 s and 130 MB. The commit after a transaction of a million
+changes checks that record, which adds about 0.3 s and 160 MB.
 
 ## What's proved
 

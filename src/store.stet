@@ -197,19 +197,19 @@ fn Writer.take_calendar(edit self, state: Manifest) -> Calendar {
 }
 
 // Returns the segment that the next commit should go in, or none if it should start a new one.
+// Either way, it warns if a restore of that commit would need the latest segment and that's bad.
 fn open_segment(dir: Path, state: Manifest) -> Segment? {
   segment = try state.catalog.segments.last()
-  if segment.last_stamp() != state.head or segment.size >= state.segment_bytes { return none }
-
-  // A restore from a backup shouldn't depend on a segment that's mostly from before it.
-  if state.catalog.backups.any(backup => segment.holds(backup.id)) { return none }
+  if segment.last_stamp() != state.head or state.catalog.backups.has(state.head) { return none }
 
   _ = segment.load(dir) catch e {
     io.print_error("docket: warning: {e}. Take a backup, so that new commits can be restored")
     return none
   }
 
-  segment
+  // A restore from a backup shouldn't depend on a segment that's mostly from before it.
+  spans_backup = state.catalog.backups.any(backup => segment.holds(backup.id))
+  if spans_backup or segment.size >= state.segment_bytes { none } else { segment }
 }
 
 // Makes `now` the current calendar, with a checkpoint of its own.
