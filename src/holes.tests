@@ -2,6 +2,7 @@
 import server/scenarios { check_concurrent, main_host, power_loss, remove_file, run_command }
 import server/scenarios { set_disk_fault, start_command, write_file }
 import ./driver { add_each, contents_of, damage, docket, listed, names_in, refusal, with_store }
+import ./store
 
 const hole = "db/log/1-00000002.segment"
 
@@ -81,9 +82,20 @@ test "no backup is taken if a later one covers the hole, or the restore is refus
   })
 }
 
-test "a calendar that's lost already doesn't stop a restore, which says so" with scenarios {
+test "it does so without the checkpoint, if the manifest's changes span the hole" with scenarios {
   with_hole(() => {
     damage("db/checkpoints/1-00000000.checkpoint")
+    outcome = run_command("db restore 1:1")
+    expect outcome.exit_code == 0 and outcome.stderr.contains("Backed up commit 1:3")
+    expect listed() == "a" and listed("list --at 1:3") == "a b c"
+  })
+}
+
+test "a calendar that's lost already doesn't stop a restore, which says so" with scenarios {
+  with_hole(() => {
+    // This many changes go into a checkpoint, and leave none in the manifest.
+    _ = docket("apply", "move a 2027-03-01T09:30\n".repeat(store.max_recent_changes) + "commit")
+    damage("db/checkpoints/1-00000004.checkpoint")
     outcome = run_command("db restore 1:1")
     expect outcome.exit_code == 0 and outcome.stderr.contains("its calendar is lost too")
     expect listed() == "a"
