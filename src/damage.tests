@@ -1,10 +1,17 @@
 // Histories in which backups and segments are lost or damaged along the way.
 import random
 import server/scenarios { remove_file, run_command }
-import ./driver { addition, all_files, damage, docket, listed, with_store }
+import ./driver { addition, all_files, damage, docket, listed, names_in, with_store }
 
 // A `pick` chooses among all the commits so far, or among the backups and segments.
-type Step = add | backup | restore(pick: u8) | prune | lose(pick: u8) | damage(pick: u8)
+type Step =
+  | add
+  | backup
+  | restore(pick: u8, loses_checkpoint: Bool)
+  | prune
+  | lose(pick: u8)
+  | damage(pick: u8)
+
 type Steps = List<Step> where it.size <= 16
 
 data Commit { timeline: Int, number: Int, listing: Text }
@@ -31,6 +38,15 @@ fn pick_file(pick: u8) -> Text? {
   if paths.is_empty() { none } else { paths.sorted()[Int(pick) % paths.size] }
 }
 
+// Damages the checkpoint, and returns whether the latest calendar can still be worked out. The
+// manifest has every change since the checkpoint, so any calendar from then on is enough.
+fn lose_checkpoint(head: Commit, restorable: [Commit]) -> Bool {
+  name = names_in("db/checkpoints")
+  damage("db/checkpoints/{name}")
+  number = name.cut('.').0.last_bytes(8).to_int() else panic("not a checkpoint's name")
+  restorable.any(commit => commit.timeline == head.timeline and commit.number >= number)
+}
+
 // Returns the commits that have to be restorable afterward.
 fn take_step(edit commits: List<Commit>, step: Step) -> List<Commit> {
   var kept = commits.filter(commit => commit.is_restorable())
@@ -46,13 +62,14 @@ fn take_step(edit commits: List<Commit>, step: Step) -> List<Commit> {
       succeed("backup")
       kept.push(head)
     }
-    :restore(pick) => {
+    :restore(pick, loses_checkpoint) => {
       fork = commits[Int(pick) % commits.size]
       if kept.has(fork) {
+        if not loses_checkpoint or lose_checkpoint(head, kept) { kept.push(head) }
         succeed("restore {fork.name()}")
         first = Commit { ..fork, timeline: head.timeline + 1, number: fork.number + 1 }
         commits.push(first)
-        kept.extend([head, first])
+        kept.push(first)
       } else {
         before = all_files()
         expect run_command("db restore {fork.name()}").exit_code == 1 and all_files() == before
@@ -92,12 +109,13 @@ test "no command adds to what damage has lost" (steps: Steps, is_small: Bool) wi
 test "nor in long histories" with scenarios {
   set_time_limit(120s)
   var rng = random.new(each(0..6))
+  loses_checkpoints = each(false, true)
   steps = List.filled_by(36, _ => {
     pick = u8(rng.below(256))
     match rng.below(12) {
       0..=3 => Step.add
       4 | 5 => :backup
-      6..=8 => :restore(pick)
+      6..=8 => :restore(pick, loses_checkpoints)
       9 => :prune
       10 => :lose(pick)
       else => :damage(pick)
