@@ -10,8 +10,9 @@
   will do. Otherwise the restore says which backup it passed over.
 - **What if the log has a hole, so that the current calendar is the only copy of the commit that a
   restore leaves?** The restore backs it up first, with a warning, and stops if the disk won't let
-  it. If that calendar is damaged or missing too, there's nothing to save, so it warns and goes on.
-  The commits between the hole and that backup stay out of reach, as they were before.
+  it. If the checkpoint is damaged or missing too, it works the calendar out from a backup and the
+  manifest's latest changes. Only if those don't span the hole is there nothing to save, and then it
+  warns and goes on. The commits between the hole and the latest one stay out of reach.
 - **May two hearings share a room and a time?** Yes, since the spec has no rule against it, and
   courts do list several cases for one sitting.
 

@@ -50,7 +50,9 @@ commits that lead to the end of each of the 3 newest timelines, unless you pass 
 
 The current calendar needs no backup or segment, so it outlives damage to them. If such damage has
 made it the only copy of the latest commit, a restore backs it up before replacing it, and says so.
-If its checkpoint is damaged, restoring the latest commit rebuilds it.
+If its checkpoint is damaged, restoring the latest commit rebuilds it. If that's refused because the
+log has a hole too, restore an earlier commit. That backs up the latest one if it can still be worked
+out, and you can then restore it.
 
 Each command holds the calendar in memory: with a million hearings, a commit or a restore takes about
 a second and 300 MB. A restore to another branch, or to before the latest backup, also rehearses the

@@ -141,6 +141,75 @@ pub proof fn changes_add_up(start: Calendar, first: [Change], middle: Calendar, 
   if more.size > 0 { changes_add_up(start, first, middle, more[..more.size - 1]) }
 }
 
+// Finishes a run of changes, of which this calendar may have had any number already.
+pub fn Calendar.caught_up(take self, changes: [Change]) -> Calendar {
+  claim every start: Calendar, made: Size {
+    if made <= changes.size and start.becomes(changes[..made], old self) {
+      start.becomes(changes, result)
+    }
+  }
+
+  for at, change in changes {
+    invariant (old self).becomes(changes[..at], self)
+
+    match change {
+      :add(id, hearing) => @hearings[id] = hearing
+      else => @apply(change) catch _ {}  // The hearing has been cancelled already.
+    }
+  }
+
+  prove every start: Calendar, made: Size, id: Text {
+    if made <= changes.size and start.becomes(changes[..made], old self) {
+      (old self).hearing_after(changes, id) == start.hearing_after(changes, id)
+    }
+  } by {
+    repeats_do_nothing(start, old self, changes, made, id)
+  }
+
+  self
+}
+
+proof fn repeats_do_nothing(
+  start: Calendar,
+  middle: Calendar,
+  changes: [Change],
+  made: Int,
+  id: Text,
+) {
+  require 0 <= made <= changes.size
+  claim if middle.hearings.get(id) == start.hearing_after(changes[..made], id) {
+    middle.hearing_after(changes, id) == start.hearing_after(changes, id)
+  }
+
+  decreases changes.size
+
+  if made < changes.size {
+    repeats_do_nothing(start, middle, changes[..changes.size - 1], made, id)
+  } else {
+    changes_set_or_spare(start, middle, changes, id)
+  }
+}
+
+// Changes either set a part of a hearing, whatever it was before, or leave it alone.
+proof fn changes_set_or_spare(one: Calendar, other: Calendar, changes: [Change], id: Text) {
+  claim one.hearing_after(changes, id) == other.hearing_after(changes, id)
+    or (one.hearings.has(id) == (one.hearing_after(changes, id) is not none)
+      and other.hearings.has(id) == (other.hearing_after(changes, id) is not none)
+      and if one.hearing_after(changes, id) is some(set)
+          and other.hearings.get(id) is some(was)
+          and other.hearing_after(changes, id) is some(now) {
+            now.title == was.title
+              and (now.slot == was.slot or now.slot == set.slot)
+              and (now.room == was.room or now.room == set.room)
+          })
+
+  decreases changes.size
+
+  if changes.size > 0 {
+    changes_set_or_spare(one, other, changes[..changes.size - 1], id)
+  }
+}
+
 // One line for each hearing, in order of time, room and id.
 pub fn Calendar.listing(self) -> Text {
   var rows =

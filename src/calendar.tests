@@ -35,3 +35,17 @@ test "a label can't break a listing's lines or columns" {
   expect not is_label(each("", " ", "a\tb", "a\nb", "\u{1b}[2J"))
   expect is_label("Peña v. O'Neil")
 }
+
+test "a calendar catches up from any point in a run of changes" {
+  start = Calendar {}.after([addition("a", "2027-03-01T09:30"), addition("b", "2027-03-01T09:30")])
+  changes: List<Change> = [
+    :move("a", slot_at("2027-03-02T10:00"), none),
+    :move("a", slot_at("2027-03-03T10:00"), "2A"),
+    :move("b", slot_at("2027-03-04T10:00"), "2A"),
+    :cancel("b"),
+    addition("c", "2027-03-05T10:00"),
+    addition("b", "2027-03-06T10:00"),
+  ]
+  partway = start.after(changes[..each(0..=changes.size)])
+  expect partway.caught_up(changes) == start.after(changes)
+}

@@ -102,6 +102,17 @@ test "a calendar that's lost already doesn't stop a restore, which says so" with
   })
 }
 
+test "a backup that the disk won't read isn't taken for a lost calendar" with scenarios {
+  with_hole(() => {
+    _ = docket("apply", "move a 2027-03-01T09:30\n".repeat(store.max_recent_changes) + "commit")
+    _ = docket("backup")
+    damage("db/checkpoints/1-00000004.checkpoint")
+    driver.deny("db/backups/1-00000004.backup")
+    before = driver.all_files()
+    expect run_command("db restore 1:1").exit_code == 3 and driver.all_files() == before
+  })
+}
+
 test "a restore stops if the disk won't let it make that backup" with scenarios {
   with_hole(() => {
     path = each("db/checkpoints/1-00000000.checkpoint", "db/backups/1-00000003.backup")

@@ -4,6 +4,7 @@ import ./calendar { Change, changes_add_up }
 import ./catalog { Catalog }
 import ./files { Fault }
 import ./history { CommitId, Stamp }
+import ./manifest { Manifest }
 import ./segments { Entry, Record, Segment }
 import ./snapshot { Snapshot }
 import ./store { HeldFiles }
@@ -100,6 +101,24 @@ fn load_base(held: HeldFiles, target: CommitId) -> Snapshot {
   }
 
   fail Fault.gap("no intact backup is left in its ancestry")
+}
+
+// Works out the current calendar without its checkpoint, or the log since then. The manifest has
+// every change since the checkpoint, so any calendar from then on will do. Returns none if there's
+// no such calendar, and fails if the disk won't read a file that might give one.
+pub fn salvage(held: HeldFiles, state: Manifest) -> Snapshot? {
+  require held.catalog.timelines.has(state.head.id)
+
+  for backup in held.catalog.bases(state.head.id) {
+    var image = snapshot.load(held.dir, :backup, backup) catch Fault(_) { continue }
+    if backup.id.number < state.checkpoint.id.number {
+      image = replay_log(held, image, state.checkpoint.id).image catch Fault(_) { return none }
+    }
+
+    return Snapshot { stamp: state.head, calendar: image.calendar.caught_up(state.recent) }
+  }
+
+  none
 }
 
 fn replay_log(held: HeldFiles, take base: Snapshot, target: CommitId) -> Rebuilt {

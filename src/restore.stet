@@ -56,8 +56,12 @@ fn secure_latest(edit held: HeldFiles, fork: Stamp) -> Secured {
 
   _ = rebuild.calendar_at(held, head.id) catch hole {
     latest = store.current(held.dir) catch store.Unreadable(unreadable) {
-      io.print_error("docket: warning: {hole}, and its calendar is lost too: {unreadable.fault}")
-      return :lost(unreadable.head)
+      state = store.read_manifest(held.dir)
+      held.refresh()
+      rebuild.salvage(held, state) else {
+        io.print_error("docket: warning: {hole}, and its calendar is lost too: {unreadable.fault}")
+        return :lost(unreadable.head)
+      }
     }
 
     // If another restore has come first, it has dealt with the hole.
