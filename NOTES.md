@@ -49,7 +49,10 @@
   pruned commits without a word.
 - A copy of the manifest that's missing or damaged is passed over. One that the disk won't read stops
   every command until it's readable or removed, since it may be the newer copy.
-- `mark` refuses a commit that can't be restored, and a name that another commit has.
+- If the two copies are at different commits, the newer has to include the other's, and its own has
+  to be in this store's log or backups. Otherwise every command refuses until one is moved away,
+  since it may have come from another store.
+ a commit that can't be restored, and a name that another commit has.
 - Nothing is pruned unless someone asks. Nor is a backup taken, except by `init`, and by a restore
   that would otherwise lose the calendar that it leaves.
 - Pruning leaves alone any file that the store didn't name. A commit that isn't retained may still

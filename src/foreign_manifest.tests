@@ -64,3 +64,18 @@ test "a clone's manifest never replaces this store's history" (
     expect docket("verify") == "no problems found\n"
   })
 }
+
+test "a copy that's only out of date is passed over" (earlier: Steps, later: Steps, is_spare: Bool)
+    with scenarios {
+  set_time_limit(120s)
+  with_store(250, () => {
+    _ = docket("mark start")
+    take_steps("db", "earlier", earlier)
+    path = "db/{manifest.copies[if is_spare { 1 } else { 0 }]}"
+    stale = contents_of(path)
+    take_steps("db", "later", later)
+    status = docket("status")
+    write_file(path, stale)
+    expect docket("status") == status
+  })
+}

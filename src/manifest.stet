@@ -8,6 +8,7 @@ import ./catalog { Catalog }
 import ./files { Fault }
 import ./frame
 import ./history { CommitId, Stamp }
+import ./snapshot
 
 pub type SegmentBytes = Int where it >= 1
 
@@ -127,7 +128,7 @@ pub fn load_copy(dir: Path, name: Str) -> Manifest {
   bytes.try_decode<Manifest>(payload) else fail Fault.damaged("{name} holds no manifest")
 }
 
-// Returns the newer of the copies that are intact.
+// Returns the newer of the copies that are intact, unless they may be of different stores.
 pub fn load(dir: Path) -> Manifest {
   var intact = List<Manifest>(), is_store = false
   for name in copies {
@@ -140,8 +141,32 @@ pub fn load(dir: Path) -> Manifest {
   newest = intact.max_by(found => found.generation)
     else fail Fault.damaged("neither copy of the manifest can be read")
 
+  // A crash between the two saves leaves them at different commits, but so does a copy from another
+  // store. Going by that one would overwrite this store's own, and get its files pruned.
+  if intact is [main, spare] and main.head != spare.head {
+    has_both = intact.all(found => newest.catalog.timelines.has(found.head.id))
+    if not (has_both and newest.has_head_in(dir)) {
+      fail Fault.wrong_branch(
+        "manifest is at commit {main.head.id} and manifest.spare at {spare.head.id}, but the log "
+          + "doesn't show that one follows the other. Move away the one that came from another "
+          + "store, or else the earlier"
+      )
+    }
+  }
+
   // A save that was interrupted may be visible but not durable. Nobody should be shown a commit
   // that a power cut could still take back.
   if intact.count(found => found.generation == newest.generation) < copies.size { io.sync(dir) }
   newest
+}
+
+// Whether this folder has a segment or a backup with this manifest's very own latest commit.
+fn Manifest.has_head_in(self, dir: Path) -> Bool {
+  if @catalog.segments.last() is some(segment) and segment.last_stamp() == @head {
+    _ = segment.load(dir) catch Fault(_) { return false }
+  } else {
+    _ = snapshot.load(dir, :backup, @head) catch Fault(_) { return false }
+  }
+
+  true
 }
