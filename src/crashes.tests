@@ -31,6 +31,7 @@ fn check_still_works() {
   add_each("later")
   power_loss()
   expect hearing_count() == before + 1
+  expect docket("verify") == "no problems found\n"
 }
 
 test "a commit is whole or absent, and lasts once it's acknowledged" with scenarios {
