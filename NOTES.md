@@ -13,6 +13,12 @@
   it. If the checkpoint is damaged or missing too, it works the calendar out from a backup and the
   manifest's latest changes. Only if those don't span the hole is there nothing to save, and then it
   warns and goes on. The commits between the hole and the latest one stay out of reach.
+- **Should a store outlive both copies of its manifest?** Today it can't be opened, though its backups
+  and log are sound. And if the only copy left is an old one, it's believed: later commits vanish, and
+  the next commit or prune destroys their records. The alternative is a command that rebuilds the
+  manifest from the files.
+- **Should backups be able to live on another disk?** Today everything is in the store's folder, and
+  a link that leads out of it is denied. The alternative is a setting for the backups' folder.
 - **May two hearings share a room and a time?** Yes, since the spec has no rule against it, and
   courts do list several cases for one sitting.
 

@@ -72,8 +72,13 @@ write files. That those bytes read back as they were written, or survive a crash
   acknowledged. The current calendar is read as the checkpoint with the manifest's changes made.
   Parsing a script, and the calendar that `apply` keeps between transactions, are only tested.
 - In the tree of timelines, a new commit takes an unused name and the right parent.
-- No command but `init` saves a manifest that drops a commit from the one it read, or changes a
-  commit's parent. Unless it adds a commit, it keeps the same checkpoint and changes.
+- No command but `init` saves a manifest that drops a commit from the tree it read, or changes a
+  commit's parent. Unless it adds a commit, it keeps the same checkpoint and changes. That it read the
+  right copy, and that commands other than `prune` keep the lists of segments, backups and restore
+  points, are only tested.
+- Making the manifest's changes on a calendar that has had some of them already gives the same
+  calendar as making each once. A restore uses that to rescue a calendar whose checkpoint is lost.
+  Choosing the calendar to start from is only tested.
 - A rebuilt calendar is a backup from the target's ancestry, with the record of each later commit in
   that ancestry applied once, oldest first. A restore saves that very calendar, on a new timeline that
   forks from the commit that was asked for, and saves nothing until the rebuild has succeeded. That
@@ -111,6 +116,10 @@ write files. That those bytes read back as they were written, or survive a crash
 - Gaps, damage and wrong-branch records are refused and explained, with every file left as it was.
 - In generated histories that lose and damage files, no command puts a further commit out of reach,
   apart from those that a prune doesn't retain.
+- One bad segment hides only its own commits from `log`, and stops no commit. If it's the latest, the
+  next commit warns exactly when it can't be restored.
+- A copy of the manifest from another store, or from a clone that's at another commit, never replaces
+  the store's own while that one is intact.
 - Commits go on during a backup or a rebuild. Every command that changes a store is raced with a
   commit, and every one that reads backups or the log is raced with a prune.
 - A store written by the first version of the program still opens and restores.
