@@ -1,26 +1,9 @@
 # Notes
 
 ## Open questions about the spec
-- **Which restore points are "retained"?** Taken to be every named restore point, and the latest
-  commits of the latest timelines. `prune` takes both counts. An older timeline's commits may be
-  pruned unless they are named.
-- **Does damage after the target, in a segment that the restore reads, make it refuse?** Yes. A
-  segment is trusted whole or not at all. Damage in a file that the restore doesn't need is ignored.
-- **Does a damaged backup make a restore refuse?** Only if no older backup in the target's ancestry
-  will do. Otherwise the restore says which backup it passed over.
-- **What if the log has a hole, so that the current calendar is the only copy of the commit that a
-  restore leaves?** The restore backs it up first, with a warning, and stops if the disk won't let
-  it. If the checkpoint is damaged or missing too, it works the calendar out from a backup and the
-  manifest's latest changes. Only if those don't span the hole is there nothing to save, and then it
-  warns and goes on. The commits between the hole and the latest one stay out of reach.
-- **Should a store outlive both copies of its manifest?** Today it can't be opened, though its backups
-  and log are sound. And if the only copy left is an old one, it's believed: later commits vanish, and
-  the next commit or prune destroys their records. The alternative is a command that rebuilds the
-  manifest from the files.
-- **Should backups be able to live on another disk?** Today everything is in the store's folder, and
-  a link that leads out of it is denied. The alternative is a setting for the backups' folder.
-- **May two hearings share a room and a time?** Yes, since the spec has no rule against it, and
-  courts do list several cases for one sitting.
+- **Does a commit "bear the name" if it's only known as the parent of a record?** That record may be a
+  stray from another store. So if the commit that `rescue` found has a record of its own, it warns and
+  prints the script. If it only has a backup, which nothing ties to this log, it refuses.
 
 ## Rules that must always hold
 1. A commit that was acknowledged is never lost, whenever the program is killed or the power fails.
@@ -33,8 +16,25 @@
    rewritten, so the history that was left can still be restored.
 6. Pruning never removes a file that a retained restore point needs.
 7. Hearings can be added, moved and cancelled while a backup is being copied.
+8. `rescue` gives the calendar exactly as it stood at that commit, or refuses, and never changes a file.
 
 ## Other rules
+The owner has settled these:
+- The retained restore points are every named one, and the latest commits of the latest timelines. An
+  older timeline's commits may be pruned unless they are named.
+- A restore trusts a segment whole or not at all, so damage after the target makes it refuse. Damage
+  in a file that it doesn't need is ignored.
+- A damaged backup makes a restore refuse only if no older backup in the target's ancestry will do.
+  Otherwise the restore says which backup it passed over.
+- If the log has a hole, so that the current calendar is the only copy of the commit that a restore
+  leaves, the restore backs it up first, with a warning, and stops if the disk won't let it. If the
+  checkpoint is damaged or missing too, it works the calendar out from a backup and the manifest's
+  latest changes. If those don't span the hole, no copy is left, and it warns and goes on. The commits
+  between the hole and the latest one stay out of reach.
+- There's no setting for the backups' folder, and a link that leads out of the store is denied.
+- Two hearings may share a room and a time.
+
+The rest:
 - A hearing's id, room and title are any text that isn't blank and has no control characters. So is
   a restore point's name, which also can't have a colon.
 - A hearing's time is the courthouse's own, to the minute, with no time zone. Times in the log are UTC.
@@ -58,8 +58,11 @@
 - If the two copies are at different commits, the newer has to include the other's, and its own has
   to be in this store's log or backups. Otherwise every command refuses until one is moved away,
   since it may have come from another store.
- a commit that can't be restored, and a name that another commit has.
+- `mark` refuses a commit that can't be restored, and a name that another commit has.
 - Nothing is pruned unless someone asks. Nor is a backup taken, except by `init`, and by a restore
   that would otherwise lose the calendar that it leaves.
 - Pruning leaves alone any file that the store didn't name. A commit that isn't retained may still
   be restorable.
+- `rescue` reads every backup and segment that has a name the store would give it. It warns of each
+  that's damaged, unreadable or holds another commit than its name says, and still exits with 0 if it
+  has an answer. It takes no lock.
