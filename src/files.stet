@@ -44,6 +44,12 @@ pub fn open(dir: Path, file: FileId) -> io.File {
   }
 }
 
+// The files of this kind that are on the disk, whether or not a manifest lists them.
+pub fn present(dir: Path, kind: Kind) -> List<FileId> {
+  names = io.list_names(kind.path(dir)) catch io.Error { reason: :missing, .. } { return [] }
+  names.filter_map(name => kind.file_named(name))
+}
+
 // Removes the files of this kind that aren't to be kept, and any that a crash left unfinished.
 // Files that the store didn't name are left alone. Returns the names of those that it removed.
 pub fn sweep(dir: Path, kind: Kind, keep: Set<Text>) -> List<Text> {
@@ -63,9 +69,12 @@ fn remove(dir: Path, kind: Kind, name: Text) {
 }
 
 fn Kind.owns(self, name: Str) -> Bool {
-  if file_trees.is_unfinished(name) { return true }
-  commit = CommitId.read(name.cut('.').0.replace("-", ":")) else return false
-  FileId { kind: self, commit }.name() == name
+  file_trees.is_unfinished(name) or @file_named(name) is not none
+}
+
+fn Kind.file_named(self, name: Str) -> FileId? {
+  file = FileId { kind: self, commit: try CommitId.read(name.cut('.').0.replace("-", ":")) }
+  if file.name() == name { file } else { none }
 }
 
 expect Kind.backup.owns("2-00000007.backup")

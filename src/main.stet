@@ -12,6 +12,7 @@ import ./points
 import ./prune
 import ./rebuild
 import ./reports
+import ./rescue
 import ./restore
 import ./retention
 import ./script
@@ -58,6 +59,7 @@ type Command =
   | unmark(name: PointName)  // remove a restore point's name
   | prune(Pruning)  // remove the files that no retained commit needs
   | verify  // check every file, and rehearse the restores
+  | rescue  // with no manifest, list the latest commits
 
 data Init {
   segment_bytes: SegmentBytes = 262_144,  // start a new log segment at this size
@@ -168,6 +170,7 @@ fn run(dir: Path, command: Command) {
     }
     :prune(options) => prune_files(dir, options)
     :verify => verify_files(dir)
+    :rescue => for tip in rescue.tips(dir) { print("{tip}\n") }
   }
 }
 

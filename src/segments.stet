@@ -68,23 +68,7 @@ pub fn Segment.decode(self, contents: [u8]) -> List<Entry> {
   for number in @first.number..=@last {
     expected = CommitId { timeline: @first.timeline, number }
     if at == contents.size { fail Fault.gap("{file} ends before commit {expected}") }
-    found = frame.first(contents[at..])
-      else fail Fault.damaged("{file} fails its checksum at commit {expected}")
-    record = bytes.try_decode<Record>(found.payload)
-      else fail Fault.damaged("{file} holds no record for commit {expected}")
-
-    if record.id != expected {
-      detail = "{file} has commit {record.id} where {expected} belongs"
-      if record.id.timeline != expected.timeline { fail Fault.wrong_branch(detail) }
-      fail Fault.gap(detail)
-    }
-
-    if entries.last() is some(previous) and record.parent != previous.stamp() {
-      fail Fault.wrong_branch("commit {expected} in {file} doesn't follow the one before it")
-    }
-
-    entries.push(Entry { record, digest: found.checksum })
-    at += found.size
+    at += read_next(file, contents[at..], edit entries)
   }
 
   if entries.last()?.digest != @digest {
@@ -92,4 +76,38 @@ pub fn Segment.decode(self, contents: [u8]) -> List<Entry> {
   }
 
   entries
+}
+
+// Reads a segment without a manifest. Returns its records up to the first bad one, and what's wrong
+// with that.
+pub fn read_sound_part(dir: Path, file: FileId) -> (List<Entry>, Fault?) {
+  contents = files.open(dir, file).read_all()
+  var entries = List<Entry>(), at: Size = 0
+  while at < contents.size or entries.is_empty() {
+    at += read_next(file, contents[at..], edit entries) catch fault { return (entries, fault) }
+  }
+
+  (entries, none)
+}
+
+// Adds the record that `rest` begins with to the file's earlier ones, and returns its size.
+fn read_next(file: FileId, rest: [u8], edit entries: List<Entry>) -> Size {
+  expected = CommitId { ..file.commit, number: file.commit.number + entries.size }
+  found =
+    frame.first(rest) else fail Fault.damaged("{file} fails its checksum at commit {expected}")
+  record = bytes.try_decode<Record>(found.payload)
+    else fail Fault.damaged("{file} holds no record for commit {expected}")
+
+  if record.id != expected {
+    detail = "{file} has commit {record.id} where {expected} belongs"
+    if record.id.timeline != expected.timeline { fail Fault.wrong_branch(detail) }
+    fail Fault.gap(detail)
+  }
+
+  if entries.last() is some(previous) and record.parent != previous.stamp() {
+    fail Fault.wrong_branch("commit {expected} in {file} doesn't follow the one before it")
+  }
+
+  entries.push(Entry { record, digest: found.checksum })
+  found.size
 }

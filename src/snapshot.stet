@@ -22,17 +22,27 @@ pub fn load(dir: Path, kind: Kind, expected: Stamp) -> Snapshot {
   decode(files.open(dir, file).read_all(), file, expected)
 }
 
+// Loads a file without a manifest, so with no digest to expect.
+pub fn load_unlisted(dir: Path, file: FileId) -> Snapshot {
+  decode_unlisted(files.open(dir, file).read_all(), file)
+}
+
 pub fn decode(contents: [u8], file: FileId, expected: Stamp) -> Snapshot {
   claim if succeeds { result.stamp == expected }
 
-  payload = frame.unwrap(contents) else fail Fault.damaged("{file} fails its checksum")
-  found = bytes.try_decode<Snapshot>(payload) else fail Fault.damaged("{file} holds no calendar")
-  if found.stamp.id != expected.id {
-    fail Fault.wrong_branch("{file} holds commit {found.stamp.id}, not {expected.id}")
+  found = decode_unlisted(contents, file)
+  if found.stamp != expected {
+    fail Fault.wrong_branch("{file} comes from another store's history")
   }
 
-  if found.stamp.digest != expected.digest {
-    fail Fault.wrong_branch("{file} comes from another store's history")
+  found
+}
+
+fn decode_unlisted(contents: [u8], file: FileId) -> Snapshot {
+  payload = frame.unwrap(contents) else fail Fault.damaged("{file} fails its checksum")
+  found = bytes.try_decode<Snapshot>(payload) else fail Fault.damaged("{file} holds no calendar")
+  if found.stamp.id != file.commit {
+    fail Fault.wrong_branch("{file} holds commit {found.stamp.id}, not {file.commit}")
   }
 
   found
