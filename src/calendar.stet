@@ -212,8 +212,21 @@ proof fn changes_set_or_spare(one: Calendar, other: Calendar, changes: [Change],
 
 // One line for each hearing, in order of time, room and id.
 pub fn Calendar.listing(self) -> Text {
-  var rows =
-    @hearings.map((id, hearing) => "{hearing.slot}\t{hearing.room}\t{id}\t{hearing.title}\n")
+  var rows = @hearings.map((id, hearing) => row(id, hearing))
   rows.sort()
   rows.join("")
+}
+
+fn row(id: Str, hearing: Hearing) -> Text {
+  "{hearing.slot}\t{hearing.room}\t{id}\t{hearing.title}\n"
+}
+
+// A line of the caller's for each hearing, in the listing's order.
+pub fn Calendar.listing_as(self, line: fn(Str, Hearing) -> Text) -> Text {
+  var lines = @hearings.map((id, hearing) => (row(id, hearing), line(id, hearing)))
+  lines.sort()
+
+  var text = ""
+  for (_, next) in lines { text += "{next}\n" }
+  text
 }

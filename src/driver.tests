@@ -56,3 +56,14 @@ pub fn names_in(folder: Str) -> Text {
   paths = all_files().keys()
   paths.filter_map(path => path.strip_prefix("{folder}/")).sorted().join(" ")
 }
+
+// Leaves the store as it would be if the work had been killed just before it saved the manifest.
+pub fn without_saving_manifest(work: fn()) {
+  before = contents_of("db/manifest")
+  work()
+  put_back_manifests(before)
+}
+
+pub fn put_back_manifests(contents: [u8]) {
+  for name in ["manifest", "manifest.spare"] { write_file("db/{name}", contents) }
+}

@@ -6,7 +6,7 @@ import ./backup
 import ./calendar { Calendar, Change, Hearing, Label, Slot }
 import ./catalog { PointName, Target }
 import ./files
-import ./history
+import ./history { CommitId }
 import ./manifest { SegmentBytes }
 import ./points
 import ./prune
@@ -59,7 +59,7 @@ type Command =
   | unmark(name: PointName)  // remove a restore point's name
   | prune(Pruning)  // remove the files that no retained commit needs
   | verify  // check every file, and rehearse the restores
-  | rescue  // with no manifest, list the latest commits
+  | rescue(commit: CommitId?)  // with no manifest, list the last commits or print one as a script
 
 data Init {
   segment_bytes: SegmentBytes = 262_144,  // start a new log segment at this size
@@ -144,6 +144,19 @@ fn verify_files(dir: Path) {
   print("no problems found\n")
 }
 
+fn print_rescue(dir: Path, wanted: CommitId?) {
+  claim never uses files except [files.read]
+  claim never uses manifest.load_copy
+
+  match wanted {
+    some(commit) => {
+      rebuilt = rescue.calendar_at(dir, commit)
+      print(script.recreating(rebuilt.image.calendar, "rescued {commit}"))
+    }
+    none => for tip in rescue.tips(dir) { print("{tip}\n") }
+  }
+}
+
 fn run(dir: Path, command: Command) {
   match command {
     :init(options) => {
@@ -170,7 +183,7 @@ fn run(dir: Path, command: Command) {
     }
     :prune(options) => prune_files(dir, options)
     :verify => verify_files(dir)
-    :rescue => for tip in rescue.tips(dir) { print("{tip}\n") }
+    :rescue(commit) => print_rescue(dir, commit)
   }
 }
 

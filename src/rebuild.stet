@@ -150,7 +150,7 @@ fn replay_log(held: HeldFiles, take base: Snapshot, target: CommitId) -> Rebuilt
   rebuilt
 }
 
-fn replay(take rebuilt: Rebuilt, entry: Entry) -> Rebuilt {
+pub fn replay(take rebuilt: Rebuilt, entry: Entry) -> Rebuilt {
   proved require rebuilt.is_faithful()
 
   // A record only ever applies to the very calendar that it was committed on.

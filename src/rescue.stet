@@ -1,8 +1,9 @@
 // Gets a calendar out of the backups and the log alone, when no manifest can be trusted.
 import io
-import ./files { FileId, Kind }
+import ./files { Fault, FileId, Kind }
 import ./history { CommitId, Stamp, TimelineId }
-import ./segments
+import ./rebuild { Rebuilt }
+import ./segments { Entry }
 import ./snapshot
 
 // Where a commit's record is, and what it was committed on.
@@ -33,7 +34,7 @@ fn survey(dir: Path) -> Survey {
 }
 
 // Warns of each failure, and carries on.
-fn each_file(dir: Path, kind: Kind, visit: fn(FileId) fails files.Fault | io.Error) {
+fn each_file(dir: Path, kind: Kind, visit: fn(FileId) fails Fault | io.Error) {
   present = files.present(dir, kind) catch e { return warn("{e}") }
   for file in present {
     visit(file) catch e { warn("{e}") }
@@ -48,8 +49,6 @@ pub NothingFound is Shown {
 
 // The highest commit of each timeline that has a sound backup or record, lowest timeline first.
 pub fn tips(dir: Path) -> List<CommitId> {
-  claim never uses files except [files.read]
-
   found = survey(dir)
   var highest = Map<TimelineId, CommitId>()
   for stamp in found.backups.keys() + found.records.keys() {
@@ -59,4 +58,97 @@ pub fn tips(dir: Path) -> List<CommitId> {
 
   if highest.is_empty() { fail NothingFound { dir: dir.display() } }
   highest.values().sorted_by(tip => tip.timeline)
+}
+
+pub data Refusal { target: CommitId, fault: Fault }
+
+pub Refusal is Shown {
+  fn text(self) -> Text { "commit {@target} can't be rescued: {@fault}" }
+}
+
+pub fn calendar_at(dir: Path, target: CommitId) -> Rebuilt {
+  claim if succeeds { result.image.stamp.id == target and result.is_faithful() }
+  claim if succeeds {
+    any snapshot.load(_, kind, _) returned base { kind is :backup and identical(base, result.base) }
+  }
+
+  claim if succeeds { were_read(result.replayed) }
+
+  found = survey(dir)
+  replay_chain(dir, found.chain_to(found.only_commit_named(target))) catch Fault(fault) {
+    fail Refusal { target, fault }
+  }
+}
+
+spec fn were_read(replayed: [Entry]) -> Bool {
+  every entry in replayed {
+    any segments.read_sound_part(_, _) returned part { part.0.has(entry) }
+  }
+}
+
+fn Survey.only_commit_named(self, name: CommitId) -> Stamp {
+  var named = Map<Stamp, FileId>()
+  for stamp, file in @backups {
+    if stamp.id == name { named[stamp] = file }
+  }
+
+  for stamp, link in @records {
+    if stamp.id == name { named[stamp] = link.file }
+  }
+
+  if named.size > 1 {
+    places = named.values().map(file => "{file}").join(" and ")
+    fail Fault.wrong_branch("different commits bear that name, in {places}")
+  }
+
+  [only] = named.keys() else fail Fault.gap("no sound backup or log record holds it")
+  for _, link in @records {
+    if link.parent.id != name or link.parent == only { continue }
+
+    // Either file may be the stray, but a backup alone has nothing that ties it to this log.
+    doubt = Fault.wrong_branch("{link.file} follows another {name} than the one in {named[only]}")
+    if not @records.has(only) { fail doubt }
+    warn("{doubt}")
+  }
+
+  only
+}
+
+// The way from a backup to `target`: the commits after the backup, and their segments in order.
+data Chain { backup: Stamp, target: Stamp, commits: Set<Stamp>, segments: List<FileId> }
+
+// Follows the target's parents back to the nearest backup.
+fn Survey.chain_to(self, target: Stamp) -> Chain {
+  var at = target, commits = Set<Stamp>(), needed = List<FileId>()
+  while not @backups.has(at) {
+    link = @records.get(at)
+      else fail Fault.gap("no sound backup or log record holds its ancestor {at.id}")
+    if link.parent.id.number != at.id.number - 1 {
+      fail Fault.wrong_branch("commit {at.id} in {link.file} can't follow {link.parent.id}")
+    }
+
+    commits.add(at)
+    if needed.last() != link.file { needed.push(link.file) }
+    at = link.parent
+  }
+
+  Chain { backup: at, target, commits, segments: needed.reversed() }
+}
+
+// The files are read a second time, so that only one calendar and one segment are in memory at
+// once.
+fn replay_chain(dir: Path, chain: Chain) -> Rebuilt {
+  base = snapshot.load(dir, :backup, chain.backup)
+  var rebuilt = Rebuilt { base: proof_only(base), image: base, replayed: proof_only([]) }
+  for file in chain.segments {
+    (entries, _) = segments.read_sound_part(dir, file)
+    for entry in entries {
+      if chain.commits.has(entry.stamp()) and entry.record.parent == rebuilt.image.stamp {
+        rebuilt = rebuild.replay(rebuilt, entry)
+      }
+    }
+  }
+
+  if rebuilt.image.stamp != chain.target { fail Fault.gap("the log changed while it was read") }
+  rebuilt
 }

@@ -1,5 +1,6 @@
 import server/scenarios { CommandResult, remove_file, run_command, write_file }
-import ./driver { add_each, all_files, contents_of, damage, deny, docket, refusal, with_store }
+import ./driver { add_each, addition, all_files, contents_of, damage, deny, docket, refusal }
+import ./driver { with_store }
 
 // Runs `rescue`, which mustn't change a file.
 fn rescue(commit: Str = "") -> CommandResult {
@@ -61,5 +62,103 @@ test "it refuses a folder with nothing to rescue" with scenarios {
     remove_file("db/backups/1-00000000.backup")
     expect refusal("rescue") == "there's no sound backup or log record in db"
     expect run_command("elsewhere rescue").exit_code == 1
+  })
+}
+
+test "it prints any commit as a script, once both manifests are lost" with scenarios {
+  with_store(262_144, () => {
+    ames = "add CV-101 2027-03-01T09:30 4B 'Ames v. Birch'\n"
+    neil = "add CR-207 2027-03-01T11:00 2A \"State v. O'Neil\"\n"
+    expect docket("apply", "{ames}{neil}commit\ncancel CR-207\ncommit 'bulk import'\n")
+      == "committed 1:1\ncommitted 1:2\n"
+    expect docket("restore 1:1") == "restored 1:1 as commit 2:2, leaving timeline 1 at 1:2\n"
+    expect docket("move CV-101 2027-03-02T10:00") == "committed 2:3\n"
+    for name in ["manifest", "manifest.spare"] { write_file("db/{name}", "scribble\n") }
+
+    expect docket("rescue") == "1:2\n2:3\n"
+    expect docket("rescue 2:3").lines() == [
+      `add CR-207 2027-03-01T11:00 2A 'State v. O'\''Neil'`,
+      "add CV-101 2027-03-02T10:00 4B 'Ames v. Birch'",
+      "commit 'rescued 2:3'",
+    ]
+    expect docket("rescue 1:2") == "{ames}commit 'rescued 1:2'\n"
+    expect docket("rescue 1:0") == "commit 'rescued 1:0'\n"
+    expect refusal("rescue 2:1")
+      == "commit 2:1 can't be rescued: gap: no sound backup or log record holds it"
+    expect rescue("monday").exit_code == 2
+
+    write_file("db/log/1-00000001.segment", "scribble scribble scribble scribble\n")
+    expect refusal("rescue 2:3").lines() == [
+      "warning: damaged: log/1-00000001.segment fails its checksum at commit 1:1",
+      "docket: commit 2:3 can't be rescued: gap: no sound backup or log record holds its ancestor 1:1",
+    ]
+  })
+}
+
+fn script_for(commit: Str, ids: Str) -> Text {
+  ids.words().map(id => "{addition(id)}\n").join("") + "commit 'rescued {commit}'\n"
+}
+
+test "a backup spans a hole in the log, and the log stands in for a bad backup" with scenarios {
+  with_store(() => {
+    add_each("a b")
+    _ = docket("backup")
+    add_each("c")
+    name = each("log/1-00000002.segment", "backups/1-00000002.backup")
+    damage("db/{name}")
+    outcome = rescue("1:3")
+    expect outcome.exit_code == 0 and outcome.stdout == script_for("1:3", "a b c")
+    expect outcome.stderr.contains("damaged: {name}")
+  })
+}
+
+test "a name that a killed commit had too is refused, but not the commits after it" with scenarios {
+  with_store(100_000, () => {
+    add_each("a")
+    driver.without_saving_manifest(() => add_each("killed"))
+    expect docket("rescue 1:2") == script_for("1:2", "a killed")
+
+    _ = docket("backup")
+    add_each("b c")
+    expect refusal("rescue 1:2").ends_with(
+      "different commits bear that name, in log/1-00000001.segment and log/1-00000002.segment"
+    )
+    remove_file("db/backups/1-00000001.backup")
+    expect docket("rescue 1:3") == script_for("1:3", "a b c")
+  })
+}
+
+// The store has a, b, a backup and c, apart from this one file, which is from another store.
+fn with_stray(name: Str, scene: fn()) {
+  with_store(() => {
+    add_each("a b")
+    _ = docket("backup")
+    add_each("c")
+    for command in ["init", addition("x"), addition("y"), "backup", addition("z")] {
+      expect run_command("twin {command}").exit_code == 0
+    }
+
+    write_file("db/{name}", contents_of("twin/{name}"))
+    scene()
+  })
+}
+
+test "another store's backup isn't built on, or offered in place of this one's" with scenarios {
+  with_stray("backups/1-00000002.backup", () => {
+    expect docket("rescue 1:3") == script_for("1:3", "a b c")
+    expect refusal("rescue 1:2").contains("different commits bear that name")
+
+    remove_file("db/log/1-00000002.segment")
+    expect refusal("rescue 1:3").ends_with("holds its ancestor 1:2")
+    expect refusal("rescue 1:2").contains("log/1-00000003.segment follows another 1:2")
+  })
+}
+
+test "another store's record isn't replayed, and hides no earlier commit" with scenarios {
+  with_stray("log/1-00000003.segment", () => {
+    expect refusal("rescue 1:3").ends_with("holds its ancestor 1:2")
+    outcome = rescue("1:2")
+    expect outcome.exit_code == 0 and outcome.stdout == script_for("1:2", "a b")
+    expect outcome.stderr.contains("log/1-00000003.segment follows another 1:2")
   })
 }

@@ -1,6 +1,6 @@
 // The text form of transactions: a line for each change, and then a `commit` line.
 import shlex
-import ./calendar { Change, Hearing, Label, Slot }
+import ./calendar { Calendar, Change, Hearing, Label, Slot }
 
 pub data Transaction { changes: List<Change>, note: Label? }
 
@@ -67,9 +67,18 @@ fn slot(word: Str) -> Slot { Slot.read(word) else fail Problem.bad_slot }
 // The line that makes this change.
 pub fn line_for(change: Change) -> Text {
   match change {
-    :add(id, hearing) => shlex.join(["add", id, "{hearing.slot}", hearing.room, hearing.title])
+    :add(id, hearing) => add_line(id, hearing)
     :move(id, when, some(room)) => shlex.join(["move", id, "{when}", room])
     :move(id, when, none) => shlex.join(["move", id, "{when}"])
     :cancel(id) => shlex.join(["cancel", id])
   }
+}
+
+fn add_line(id: Str, hearing: Hearing) -> Text {
+  shlex.join(["add", id, "{hearing.slot}", hearing.room, hearing.title])
+}
+
+// The transaction that makes this calendar in a new store.
+pub fn recreating(calendar: Calendar, note: Str) -> Text {
+  calendar.listing_as(add_line) + shlex.join(["commit", note]) + "\n"
 }

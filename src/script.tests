@@ -8,6 +8,20 @@ test "any changes read back from their lines" (changes: List<Change>) {
   parser.finish()
 }
 
+test "any calendar is recreated by its script, in the listing's order" (
+  hearings: List<(Label, Hearing)>,
+) {
+  var calendar = Calendar {}
+  for (id, hearing) in hearings { calendar.hearings[id] = hearing }
+
+  var parser = Parser.new()
+  made = recreating(calendar, "rescued 2:3").lines().filter_map(line => parser.feed(line))
+  [transaction] = made else panic("not one transaction")
+  expect Calendar {}.after(transaction.changes) == calendar and transaction.note == "rescued 2:3"
+  expect transaction.changes.map(change => change.id()).join("\n")
+    == calendar.listing().lines().filter_map(line => line.split('\t').get(2)).join("\n")
+}
+
 test "each transaction in a script is acknowledged" with scenarios {
   with_store(() => {
     script = "# Monday\n{addition("a")}\n{addition("b")}\ncommit\n\ncancel a\ncommit 'settled out'"
