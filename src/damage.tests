@@ -30,6 +30,18 @@ fn Commit.is_restorable(self) -> Bool {
   outcome.exit_code == 0
 }
 
+// `rescue` reaches whatever a restore does, and never gives another calendar.
+fn Commit.check_rescue(self) {
+  outcome = run_command("db rescue {@name()}")
+  if outcome.exit_code == 0 {
+    ids = @listing.lines().filter_map(line => line.split('\t').get(2))
+    additions = ids.map(id => "{addition(id)}\n").join("")
+    expect outcome.stdout == "{additions}commit 'rescued {@name()}'\n"
+  } else {
+    expect outcome.exit_code == 1 and outcome.stdout == "" and not @is_restorable()
+  }
+}
+
 // Unlike `docket`, this allows warnings.
 fn succeed(arguments: Str) { expect run_command("db {arguments}").exit_code == 0 }
 
@@ -98,6 +110,10 @@ fn check_history(segment_bytes: Int, steps: [Step]) {
       for commit in take_step(edit commits, step) { expect commit.is_restorable() }
       expect docket("list") == commits[commits.size - 1].listing
     }
+
+    before = all_files()
+    for commit in commits { commit.check_rescue() }
+    expect all_files() == before
   })
 }
 

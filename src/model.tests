@@ -35,6 +35,12 @@ fn Commit.listing(self) -> Text {
   @days.map((id, day) => "2027-03-0{day}T09:00\t4B\t{id}\tDoe\n").sorted().join("")
 }
 
+fn Commit.script(self) -> Text {
+  hearings = @days.map((id, day) => (day, id)).sorted()
+  hearings.map(((day, id)) => "add {id} 2027-03-0{day}T09:00 4B Doe\n").join("")
+    + "commit 'rescued {@name()}'\n"
+}
+
 data Model { commits: List<Commit>, marks: Map<Text, Int> = Map() }
 
 fn Model.head(self) -> Commit { @commits[@commits.size - 1] }
@@ -129,7 +135,10 @@ fn check_against_model(segment_bytes: Int, steps: [Step]) {
     }
 
     for at, commit in model.commits {
-      if model.attempt("list --at", at) is some(listing) { expect listing == commit.listing() }
+      if model.attempt("list --at", at) is some(listing) {
+        expect listing == commit.listing()
+        expect docket("rescue {commit.name()}") == commit.script()
+      }
     }
 
     expect docket("verify") == "no problems found\n"

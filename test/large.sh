@@ -26,3 +26,13 @@ docket prune --keep-commits 2
 docket restore 1:501
 docket list | cmp - before
 docket verify
+
+# The same calendar comes out of a copy of the backups and the log.
+mkdir copy
+cp -R court/backups court/log copy
+[ "$("$PROGRAM" copy rescue)" = "$(printf '1:502\n2:502')" ]
+"$PROGRAM" copy rescue 2:502 > rescued
+[ "$(ls -A copy)" = "$(printf 'backups\nlog')" ]
+"$PROGRAM" new init
+"$PROGRAM" new apply rescued
+"$PROGRAM" new list | cmp - before
