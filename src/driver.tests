@@ -59,9 +59,11 @@ pub fn names_in(folder: Str) -> Text {
 
 // Leaves the store as it would be if the work had been killed just before it saved the manifest.
 pub fn without_saving_manifest(work: fn()) {
-  before = contents_of("db/manifest")
+  before = all_files()
   work()
-  put_back_manifests(before)
+  for path, contents in before {
+    if path.starts_with("db/manifest") or path.ends_with(".checkpoint") { write_file(path, contents) }
+  }
 }
 
 pub fn put_back_manifests(contents: [u8]) {
