@@ -1,6 +1,10 @@
 # Notes
 
 ## Open questions about the spec
+- **Should an old manifest be refused when no file shows an unknown commit?** Today it's believed, as
+  one that's a commit behind is. That covers one that has missed only restores of commits that it
+  knows, or only marks, prunes and backups of those commits. The next prune then removes the files that
+  it doesn't list. The calendar is kept, but such a backup may be the last, so take one first.
 - **Does a commit "bear the name" if it's only known as the parent of a record?** That record may be a
   stray from another store. So if the commit that `rescue` found has a record of its own, it warns and
   prints the script. If it only has a backup, which nothing ties to this log, it refuses.
@@ -17,6 +21,8 @@
 6. Pruning never removes a file that a retained restore point needs.
 7. Hearings can be added, moved and cancelled while a backup is being copied.
 8. `rescue` gives the calendar exactly as it stood at that commit, or refuses, and never changes a file.
+9. An out-of-date manifest never causes a record or a backup to be overwritten or removed.
+10. Kills and power cuts alone never make a store refuse as out of date.
 
 ## Other rules
 The owner has settled these:
@@ -58,6 +64,12 @@ The rest:
 - If the two copies are at different commits, the newer has to include the other's, and its own has
   to be in this store's log or backups. Otherwise every command refuses until one is moved away,
   since it may have come from another store.
+- A manifest knows its latest commit by its digest, and the others by their names. A record that
+  passes its checksum can show that it's out of date, even after a damaged one. So can a file from
+  another store, until it's moved away, since the manifest may be the stray.
+- If the disk won't read a file or a folder that might show that, commands go on, unless they would
+  destroy something. A prune then exits with 3, and so does a commit or a restore that would write over
+  bytes that the manifest doesn't list.
 - `mark` refuses a commit that can't be restored, and a name that another commit has.
 - Nothing is pruned unless someone asks. Nor is a backup taken, except by `init`, and by a restore
   that would otherwise lose the calendar that it leaves.

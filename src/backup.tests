@@ -15,14 +15,15 @@ test "commits go on while a backup is stuck, and it holds just the commit that i
     with scenarios {
   with_store(100_000, () => {
     add_each("a b")
-    set_disk_fault(:stalled("db/backups"))
+    set_disk_fault(:slow(1h))
     copying = start_command("db backup")
     expect copying.wait_for_exit(1s) is none
+    set_disk_fault(:ok)  // The backup is still in its slow sync.
 
     add_each("c")
     expect docket("cancel a") == "committed 1:4\n"
-    set_disk_fault(:ok)
-    expect copying.wait_for_exit(1s) == 0 and copying.stdout() == "backed up commit 1:2\n"
+    expect copying.exit_code() is none
+    expect copying.wait_for_exit(2h) == 0 and copying.stdout() == "backed up commit 1:2\n"
     expect ids_in_backup("db/backups/1-00000002.backup") == ["a", "b"]
     expect listed() == "b c"
   })

@@ -13,12 +13,12 @@ table Length  | bytes: Int {
 }
 
 fn during_backup(work: fn()) {
-  set_disk_fault(:stalled("db/backups"))
+  set_disk_fault(:slow(1h))
   copying = start_command("db backup")
   expect copying.wait_for_exit(1s) is none
+  set_disk_fault(:ok)  // The backup is still in its slow sync.
   work()
-  set_disk_fault(:ok)
-  expect copying.wait_for_exit(1s) == 0
+  expect copying.exit_code() is none and copying.wait_for_exit(2h) == 0
 }
 
 fn with_history(length: Length, steps: [Step], scene: fn()) {

@@ -62,7 +62,9 @@ pub fn without_saving_manifest(work: fn()) {
   before = all_files()
   work()
   for path, contents in before {
-    if path.starts_with("db/manifest") or path.ends_with(".checkpoint") { write_file(path, contents) }
+    if path.starts_with("db/manifest") or path.ends_with(".checkpoint") {
+      write_file(path, contents)
+    }
   }
 }
 

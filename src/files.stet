@@ -13,8 +13,10 @@ pub table Kind | folder: Str {
 // holds.
 pub data FileId { kind: Kind, commit: CommitId }
 
+const number_width = 8
+
 pub fn FileId.name(self) -> Text {
-  "{@commit.timeline}-{@commit.number.zero_pad(8)}.{@kind.name}"
+  "{@commit.timeline}-{@commit.number.zero_pad(number_width)}.{@kind.name}"
 }
 
 pub FileId is Shown {
@@ -72,10 +74,17 @@ fn Kind.owns(self, name: Str) -> Bool {
   file_trees.is_unfinished(name) or @file_named(name) is not none
 }
 
+// Undoes `FileId.name`. Each commit calls this for every file, so it builds no text.
 fn Kind.file_named(self, name: Str) -> FileId? {
-  file = FileId { kind: self, commit: try CommitId.read(name.cut('.').0.replace("-", ":")) }
-  if file.name() == name { file } else { none }
+  (timeline, some(rest)) = name.cut('-') else return none
+  (number, some(extension)) = rest.cut('.') else return none
+  is_padded = number.size == number_width or (number.size > number_width and number[0] != '0')
+  if extension != @name or timeline.starts_with("0") or not is_padded { return none }
+  FileId { kind: self, commit: try CommitId.from_digits(timeline, number) }
 }
+
+test "a file's name reads back" (file: FileId) { expect file.kind.file_named(file.name()) == file }
 
 expect Kind.backup.owns("2-00000007.backup")
 expect not Kind.backup.owns(each("2-00000007.backup.copy", "2-00000007.segment", "mine.backup"))
+expect not Kind.backup.owns(each("02-00000007.backup", "2-7.backup", "2-000000007.backup"))

@@ -16,10 +16,14 @@ pub CommitId is Shown, FromText {
 
   fn read(text: Str) -> CommitId? {
     (timeline, some(number)) = text.cut(':') else return none
-    CommitId {
-      timeline: try TimelineId.of(try timeline.parse_digits(10)),
-      number: try Number.of(try number.parse_digits(10)),
-    }
+    CommitId.from_digits(timeline, number)
+  }
+}
+
+pub fn CommitId.from_digits(timeline: Str, number: Str) -> CommitId? {
+  CommitId {
+    timeline: try TimelineId.of(try timeline.parse_digits(10)),
+    number: try Number.of(try number.parse_digits(10)),
   }
 }
 

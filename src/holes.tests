@@ -140,13 +140,14 @@ test "commits go on during that backup, and are kept even if their log is lost t
     set_disk_fault(:stalled("db/checkpoints"))
     restoring = start_command("db restore 1:1")
     expect restoring.wait_for_exit(1s) is none
-    set_disk_fault(:stalled("db/backups"))
+    set_disk_fault(:slow(1h))
     expect restoring.wait_for_exit(1s) is none
+    set_disk_fault(:ok)  // The backup is still in its slow sync.
 
     add_each("d")
     if each(false, true) { remove_file("db/log/1-00000004.segment") }
-    set_disk_fault(:ok)
-    expect restoring.wait_for_exit(1s) == 0 and restoring.stdout().ends_with("at 1:4\n")
+    expect restoring.exit_code() is none
+    expect restoring.wait_for_exit(2h) == 0 and restoring.stdout().ends_with("at 1:4\n")
     expect listed() == "a" and listed("list --at 1:4") == "a b c d"
   })
 }

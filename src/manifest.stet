@@ -7,6 +7,7 @@ import ./calendar { Change }
 import ./catalog { Catalog }
 import ./files { Fault }
 import ./frame
+import ./freshness
 import ./history { CommitId, Stamp }
 import ./snapshot
 
@@ -128,8 +129,13 @@ pub fn load_copy(dir: Path, name: Str) -> Manifest {
   bytes.try_decode<Manifest>(payload) else fail Fault.damaged("{name} holds no manifest")
 }
 
-// Returns the newer of the copies that are intact, unless they may be of different stores.
+// Returns the newer of the copies that are intact, unless it's out of date or they may be of
+// different stores.
 pub fn load(dir: Path) -> Manifest {
+  claim if succeeds {
+    any freshness.check_readable(_, checked) returned _ { identical(checked, result) }
+  }
+
   var intact = List<Manifest>(), is_store = false
   for name in copies {
     intact.push(load_copy(dir, name)) catch Fault(fault) {
@@ -146,6 +152,8 @@ pub fn load(dir: Path) -> Manifest {
   if intact is [main, spare] and main.head != spare.head {
     has_both = intact.all(found => newest.catalog.timelines.has(found.head.id))
     if not (has_both and newest.has_head_in(dir)) {
+      // Two old copies can look like that too, and then it's no use moving one away.
+      if intact.all(found => found.is_out_of_date(dir)) { freshness.check_readable(dir, newest) }
       fail Fault.wrong_branch(
         "manifest is at commit {main.head.id} and manifest.spare at {spare.head.id}, but the log "
           + "doesn't show that one follows the other. Move away the one that came from another "
@@ -154,10 +162,17 @@ pub fn load(dir: Path) -> Manifest {
     }
   }
 
+  freshness.check_readable(dir, newest)
+
   // A save that was interrupted may be visible but not durable. Nobody should be shown a commit
   // that a power cut could still take back.
   if intact.count(found => found.generation == newest.generation) < copies.size { io.sync(dir) }
   newest
+}
+
+fn Manifest.is_out_of_date(self, dir: Path) -> Bool {
+  freshness.check_readable(dir, self) catch freshness.OutOfDate(_) { return true }
+  false
 }
 
 // Whether this folder has a segment or a backup with this manifest's very own latest commit.

@@ -1,6 +1,7 @@
 // Removes the files that no retained restore point needs.
 import io
 import ./files { FileId, Kind }
+import ./freshness
 import ./history { Stamp }
 import ./manifest { Manifest, Turn }
 import ./retention { Policy }
@@ -11,6 +12,11 @@ import ./store
 pub fn run(dir: Path, policy: Policy) -> List<Text> {
   // A crash can't leave a manifest that lists a file which pruning has removed.
   claim before io.remove(_, _) { Turn.save returned _ }
+
+  // An old manifest would make later history look like a crash's leftovers.
+  claim before Turn.save(turn, _) {
+    any freshness.check(_, checked) returned _ { identical(checked, turn.state) }
+  }
 
   // It saves what `retention.pruned` keeps of the latest catalog, and spares every file in that.
   claim before Turn.save(turn, next) {
@@ -34,6 +40,7 @@ pub fn run(dir: Path, policy: Policy) -> List<Text> {
 
   // Writers have to wait from here, or a segment that one was starting would look like a leftover.
   var turn = manifest.take_turn(dir), state = turn.state
+  freshness.check(dir, turn.state)
   state.catalog = retention.pruned(state.catalog, policy, intact)
   turn.save(state)
 

@@ -3,6 +3,8 @@ import io
 import ./backup
 import ./calendar { Label }
 import ./catalog { Catalog, Target }
+import ./files { FileId }
+import ./freshness
 import ./history { CommitId, Stamp }
 import ./manifest { Turn }
 import ./rebuild
@@ -109,6 +111,7 @@ fn start_timeline(edit turn: Turn, take image: Snapshot, note: Label?) -> Restor
   (fork, left) = (image.stamp, turn.state.head.id)
   id = catalog.timelines.branch(fork.id)
   record = Record { id, parent: fork, time: Clock.now(), changes: [], note }
+  freshness.check_before_writing(turn.dir, turn.state, FileId { kind: :segment, commit: id }, 0)
   segment = segments.start(turn.dir, record)
   catalog.put_segment(segment)
   store.save_with_checkpoint(edit turn, catalog, Snapshot { ..image, stamp: segment.last_stamp() })

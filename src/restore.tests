@@ -90,7 +90,7 @@ test "restoring the latest commit repairs a damaged calendar" with scenarios {
 test "commits and readers go on while a restore is rebuilding" with scenarios {
   with_store(() => {
     add_each("a b")
-    set_disk_fault(:stalled("db/backups"))
+    set_disk_fault(:stalled("db/backups/1-00000000.backup"))
     restoring = start_command("db restore 1:1")
     expect restoring.wait_for_exit(1s) is none
 

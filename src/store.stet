@@ -4,6 +4,7 @@ import io
 import ./calendar { Calendar, Change, Label }
 import ./catalog { Catalog }
 import ./files { Fault, FileId }
+import ./freshness
 import ./history { CommitId, Stamp }
 import ./manifest { Manifest, SegmentBytes, Turn }
 import ./segments { Record, Segment }
@@ -150,8 +151,10 @@ pub fn Writer.commit(edit self, changes: [Change], note: Label?) -> CommitId {
   id = state.catalog.timelines.advance()
   record = Record { id, parent: state.head, time: Clock.now(), changes, note }
   segment = if open_segment(@dir, state) is some(open) {
+    freshness.check_before_writing(@dir, turn.state, open.file(), open.size)
     open.extended(@dir, record)
   } else {
+    freshness.check_before_writing(@dir, turn.state, FileId { kind: :segment, commit: id }, 0)
     segments.start(@dir, record)
   }
 
