@@ -59,6 +59,20 @@ test "a commit on top of an interrupted one lasts" with scenarios {
   })
 }
 
+test "one crash after another never makes the manifest look out of date" with scenarios {
+  set_time_limit(300s)
+  first = each(addition("b"), "restore 1:1")
+  with_store(each(1, 100_000), () => {
+    add_each("a")
+    simulate(only: [:crash, :power_loss], () => {
+      for command in [first, addition("c"), "backup"] { _ = run_command("db {command}") }
+    })
+
+    power_loss()
+    check_still_works()
+  })
+}
+
 test "an interrupted init can be run again" with scenarios {
   scenarios.run(main.main, autostart: false, () => {
     outcome = simulate(() => run_command("db init"))

@@ -1,6 +1,7 @@
 // An old copy of the manifest is put back.
 import bytes
-import server/scenarios { remove_file, write_file }
+import server/scenarios { remove_file, run_command, set_disk_fault, start_command, wait_for }
+import server/scenarios { write_file }
 import ./driver { add_each, addition, all_files, contents_of, docket, listed, put_back_manifests }
 import ./driver { refusal, with_store, without_saving_manifest }
 import ./frame
@@ -25,6 +26,117 @@ test "an old manifest is refused until a current one is put back" with scenarios
 
     put_back_manifests(current)
     expect listed() == "a b c"
+  })
+}
+
+// The store has a, a backup if it's asked for, and the `later` hearings. The manifest has only a.
+fn with_old_manifest(later: Str, has_backup: Bool = false, scene: fn()) {
+  with_store(100_000, () => {
+    add_each("a")
+    if has_backup { _ = docket("backup") }
+    without_saving_manifest(() => add_each(later))
+    scene()
+  })
+}
+
+test "one that's a commit behind is believed, unless that commit has a sound backup"
+    with scenarios {
+  with_store(() => {
+    add_each("a")
+    without_saving_manifest(() => {
+      add_each("b")
+      _ = docket("backup")
+    })
+
+    check_all_refuse(["backups/1-00000002.backup"])
+    driver.damage("db/backups/1-00000002.backup")
+    expect docket(addition("e")) == "committed 1:2\n" and listed() == "a e"
+  })
+}
+
+test "damage to any byte of the earlier records doesn't hide a later one" with scenarios {
+  with_old_manifest("b c", () => {
+    path = "db/log/1-00000001.segment"
+    sound = contents_of(path)
+    first = frame.first(sound)?.size else panic("no record")
+    second = frame.first(sound[first..])?.size else panic("no record")
+    for at in 0..first + second {
+      var changed = copy sound
+      changed[at] ^= 1
+      write_file(path, changed)
+      expect refusal(addition("e")).contains("out of date")
+    }
+  })
+}
+
+test "a failing disk doesn't get later history destroyed" with scenarios {
+  set_time_limit(120s)
+  with_old_manifest("b c", each(false, true), () => {
+    command = each(addition("e"), "prune")
+    before = all_files()
+    _ = simulate(only: [:error], () => run_command("db {command}"))
+    for path, contents in before {
+      if path.ends_with(".segment") or path.ends_with(".backup") {
+        expect contents_of(path) == contents
+      }
+    }
+  })
+}
+
+test "a file that the disk won't read stops only what would destroy history" with scenarios {
+  with_store(() => {
+    add_each("a")
+    command = each(addition("b"), "restore 1:1")
+    without_saving_manifest(() => {
+      _ = docket(command)
+      add_each("c")
+    })
+
+    witness = driver.names_in("db/log").words().last() else panic("no segment")
+    driver.deny("db/log/{witness}")
+    before = all_files()
+    expect listed() == "a"
+    expect run_command("db {command}").exit_code == 3 and run_command("db prune").exit_code == 3
+    expect all_files() == before
+  })
+}
+
+test "a script that's still running refuses the very manifest that it saved" with scenarios {
+  with_store(each(1, 100_000), () => {
+    script = start_command("db apply")
+    script.type_text("{addition("a")}\ncommit\n")
+    wait_for(1m, () => script.stdout() == "committed 1:1\n")
+    without_saving_manifest(() => add_each("b c"))
+
+    before = all_files()
+    script.type_text("{addition("e")}\ncommit\n")
+    expect script.wait_for_exit(1m) == 1 and script.stderr().contains("out of date")
+    expect all_files() == before
+  })
+}
+
+test "a clone's manifest is refused if the log goes on from another commit of that name"
+    with scenarios {
+  with_store(each(1, 100_000), () => {
+    add_each("a")
+    for path, contents in all_files() {
+      if path.strip_prefix("db/") is some(name) { write_file("twin/{name}", contents) }
+    }
+
+    expect run_command("twin {addition("x")}").exit_code == 0
+    if each(false, true) { _ = docket("backup") }
+    add_each("b c")
+    put_back_manifests(contents_of("twin/manifest"))
+    check_all_refuse([".segment shows a commit 1:2"])
+  })
+}
+
+test "the check doesn't read the backups and earlier segments" with scenarios {
+  with_store(() => {
+    add_each("a b")
+    path = each("db/backups/1-00000000.backup", "db/log/1-00000001.segment")
+    set_disk_fault(:stalled(path), optional: true)
+    add_each("c")
   })
 }
 
