@@ -1,7 +1,7 @@
 import system { FakeDisk }
-import server/scenarios { remove_file, run_command }
+import server/scenarios { remove_file, run_command, write_file }
 import ./calendar
-import ./driver { add_each, all_files, damage, docket, listed, with_store }
+import ./driver { add_each, all_files, contents_of, damage, docket, listed, with_store }
 
 test "the loss of any one file is reported, and the calendar survives it" with scenarios {
   with_store(() => {
@@ -20,6 +20,20 @@ test "the loss of any one file is reported, and the calendar survives it" with s
 
     if path.ends_with(".checkpoint") { _ = docket("restore 2:3") }
     expect listed() == "a c"
+  })
+}
+
+test "it reports a spare that's out of date" with scenarios {
+  with_store(() => {
+    add_each("a")
+    stale = contents_of("db/manifest")
+    add_each("b c")
+    write_file("db/manifest.spare", stale)
+    outcome = run_command("db verify")
+    expect outcome.exit_code == 1
+    expect outcome.stdout
+      == "manifest.spare is out of date. The next commit or backup rewrites it\n"
+    expect listed() == "a b c"
   })
 }
 
