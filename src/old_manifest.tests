@@ -140,7 +140,16 @@ test "the check doesn't read the backups and earlier segments" with scenarios {
   })
 }
 
-type Step = add | backup | restore_start | restore_latest | prune | killed_add | killed_restore
+type Step =
+  | add
+  | backup
+  | mark
+  | restore_start
+  | restore_latest
+  | prune
+  | killed_add
+  | killed_restore
+
 type Steps = List<Step> where it.size <= 6
 
 table Length  | bytes: Int {
@@ -157,6 +166,7 @@ fn take_steps(prefix: Str, steps: [Step]) {
     match step {
       :add => add_each(name)
       :backup => _ = docket("backup")
+      :mark => _ = docket("mark {name}")
       :restore_start => _ = docket("restore start --note {name}")
       :restore_latest => _ = docket("restore {latest_commit()} --note {name}")
       :prune => _ = docket("prune --keep-commits 1 --keep-timelines 1")
@@ -251,5 +261,31 @@ test "every command refuses exactly when a file shows that the manifest is old" 
 
     write_file("db/manifest.spare", current)
     expect docket("list") == listing
+  })
+}
+
+test "verify reports the older copy exactly when the two differ" (
+  length: Length,
+  earlier: Steps,
+  later: Steps,
+  is_spare: Bool,
+  is_mended_by_backup: Bool,
+) with scenarios {
+  set_time_limit(120s)
+  with_history(length, earlier, () => {
+    name = if is_spare { "manifest.spare" } else { "manifest" }
+    stale = contents_of("db/{name}")
+    take_steps("later", later)
+    write_file("db/{name}", stale)
+
+    if contents_of("db/manifest") != contents_of("db/manifest.spare") {
+      before = all_files()
+      outcome = run_command("db verify")
+      expect outcome.stdout == "{name} is out of date. The next commit or backup rewrites it\n"
+      expect outcome.exit_code == 1 and all_files() == before
+      _ = docket(if is_mended_by_backup { "backup" } else { addition("e") })
+    }
+
+    expect docket("verify") == "no problems found\n"
   })
 }
