@@ -70,6 +70,8 @@ The rest:
 - If the disk won't read a file or a folder that might show that, commands go on, unless they would
   destroy something. A prune then exits with 3, and so does a commit or a restore that would write over
   bytes that the manifest doesn't list.
+- `verify` reports the older of two sound copies even if only a kill between their saves left it
+  behind. That's a report and not a refusal, so rule 10 stands.
 - `mark` refuses a commit that can't be restored, and a name that another commit has.
 - Nothing is pruned unless someone asks. Nor is a backup taken, except by `init`, and by a restore
   that would otherwise lose the calendar that it leaves.

@@ -35,14 +35,18 @@ pub fn problems(dir: Path) -> List<Text> {
 
 fn manifest_problems(dir: Path) -> List<Text> {
   _lock = manifest.lock(dir, shared: true)
+  in_use = manifest.load(dir)
   var found = List<Text>()
   for name in manifest.copies {
-    _ = manifest.load_copy(dir, name) catch e {
-      found.push("{e}. The next commit or backup rewrites it")
+    saved = manifest.load_copy(dir, name) catch e {
+      found.push("{e}")
+      continue
     }
+
+    if saved != in_use { found.push("{name} is out of date") }
   }
 
-  found
+  found.map(problem => "{problem}. The next commit or backup rewrites it")
 }
 
 fn compare_current_with_log(edit held: HeldFiles) {

@@ -4,6 +4,7 @@ import os
 import random
 import subprocess
 import time
+from pathlib import Path
 
 PROGRAM = os.environ["PROGRAM"]
 HEARINGS = 70  # Every third transaction then writes a checkpoint.
@@ -76,4 +77,12 @@ for turn in range(100):
         room = restored_room
 
 assert shared_room("--at", "first") == "first"
+
+# A kill between the saves of the two manifests leaves the spare behind.
+if Path("court/manifest").read_bytes() != Path("court/manifest.spare").read_bytes():
+    done = subprocess.run([PROGRAM, "court", "verify"], capture_output=True, text=True)
+    report = "manifest.spare is out of date. The next commit or backup rewrites it\n"
+    assert (done.returncode, done.stdout) == (1, report), done
+    docket("apply", script="commit")
+
 assert docket("verify") == "no problems found\n"
