@@ -13,6 +13,12 @@ data Link { file: FileId, parent: Stamp }
 // was killed before it was acknowledged leaves its name to the next.
 data Survey { backups: Map<Stamp, FileId> = Map(), records: Map<Stamp, Link> = Map() }
 
+fn Survey.commits(self) -> List<Stamp> { @backups.keys() + @records.keys() }
+
+fn Survey.file_with(self, commit: Stamp) -> FileId {
+  @records.get(commit)?.file else @backups[commit]
+}
+
 fn warn(problem: Str) { io.print_error("docket: warning: {problem}") }
 
 fn survey(dir: Path) -> Survey {
@@ -51,7 +57,7 @@ pub NothingFound is Shown {
 pub fn tips(dir: Path) -> List<CommitId> {
   found = survey(dir)
   var highest = Map<TimelineId, CommitId>()
-  for stamp in found.backups.keys() + found.records.keys() {
+  for stamp in found.commits() {
     edit tip = highest.get_or_insert(stamp.id.timeline, stamp.id)
     tip.number = max(tip.number, stamp.id.number)
   }
@@ -87,26 +93,25 @@ spec fn were_read(replayed: [Entry]) -> Bool {
 }
 
 fn Survey.only_commit_named(self, name: CommitId) -> Stamp {
-  var named = Map<Stamp, FileId>()
-  for stamp, file in @backups {
-    if stamp.id == name { named[stamp] = file }
+  claim if succeeds {
+    result.id == name and every other: Stamp {
+      if other.id == name and (@backups.has(other) or @records.has(other)) { other == result }
+    }
   }
 
-  for stamp, link in @records {
-    if stamp.id == name { named[stamp] = link.file }
-  }
-
-  if named.size > 1 {
-    places = named.values().map(file => "{file}").join(" and ")
+  named = @commits().filter(stamp => stamp.id == name)
+  only = named.first() else fail Fault.gap("no sound backup or log record holds it")
+  if named.first_where(stamp => stamp != only) is some(other) {
+    places = "{@file_with(only)} and {@file_with(other)}"
     fail Fault.wrong_branch("different commits bear that name, in {places}")
   }
 
-  [only] = named.keys() else fail Fault.gap("no sound backup or log record holds it")
   for _, link in @records {
     if link.parent.id != name or link.parent == only { continue }
 
     // Either file may be the stray, but a backup alone has nothing that ties it to this log.
-    doubt = Fault.wrong_branch("{link.file} follows another {name} than the one in {named[only]}")
+    doubt =
+      Fault.wrong_branch("{link.file} follows another {name} than the one in {@file_with(only)}")
     if not @records.has(only) { fail doubt }
     warn("{doubt}")
   }
