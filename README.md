@@ -43,7 +43,7 @@ commits that lead to the end of each of the 3 newest timelines, unless you pass 
 
 | Path | Holds |
 |-|-|
-| manifest, manifest.spare | The timelines, the lists of files and the latest changes. Replacing it is what makes anything take effect. Either copy is enough, but a store that loses both can't be opened. |
+| manifest, manifest.spare | The timelines, the lists of files and the latest changes. Replacing it is what makes anything take effect. Either copy is enough. If both are lost, use `rescue`. |
 | checkpoints/ | The current calendar, apart from those latest changes. |
 | log/ | Segments of commits. Each record has a checksum, which the next record repeats. |
 | backups/ | Full copies of the calendar. `init` makes the first. |
@@ -58,6 +58,53 @@ Each command holds the calendar in memory: with a million hearings, a commit or 
 a second and 300 MB. A restore to another branch, or to before the latest backup, also rehearses the
 commit that it leaves, which adds about 0.4 s and 130 MB. The commit after a transaction of a million
 changes checks that record, which adds about 0.3 s and 160 MB.
+
+## An old manifest
+
+The manifest is out of date if the store has a sound backup of a commit that it doesn't know, or a
+sound log record whose parent it doesn't know. Every command that reads it then names that file, exits
+with 1 and changes nothing. Put a current copy back, or use `rescue`. If only one of the two copies is
+old, commands use the other, and `verify` reports it until the next commit or backup rewrites it.
+
+The check lists backups/ and log/, and normally reads no file there. It adds about a millisecond to a
+commit for every 1,000 files, which is 250 MB of log by default.
+
+## Rescuing a calendar
+
+`rescue` reads only backups/ and log/, and writes nothing. So to outlive the disk, copy those two to
+another. Use a new folder each time, and copy the backups first. Commits can go on meanwhile, but don't
+prune.
+
+```sh
+docket court backup
+mkdir /mnt/other/court-monday
+cp -R court/backups /mnt/other/court-monday/
+cp -R court/log /mnt/other/court-monday/
+```
+
+Then, from that copy or from a store that has lost its manifests:
+
+```sh
+docket /mnt/other/court-monday rescue       # each timeline's highest commit: 1:3 and 2:3
+docket /mnt/other/court-monday rescue 2:3 > rescued.txt
+docket new-court init
+docket new-court apply rescued.txt          # committed 1:1
+```
+
+It warns of each damaged file, and counts a segment's records up to the first bad one. It prints no
+script if no unbroken chain of records leads from a sound backup to the commit, or if two different
+commits bear its name, as they can when one was killed before it was acknowledged.
+
+It reads every backup and segment, one at a time. With a million hearings, printing the script takes
+about 2 s and 400 MB, plus half a second for each backup.
+
+## Limits
+
+- A manifest that's just one commit behind looks like a kill, and is believed. NOTES.md has the other
+  cases in which no file shows that it's old.
+- A clone's manifest at the very same commit can't be told from this store's.
+- `rescue` may offer a commit that was never acknowledged, and carries over no history or restore
+  points.
 
 ## What's proved
 
@@ -89,6 +136,13 @@ write files. That those bytes read back as they were written, or survive a crash
   and removes what's left over, and its defaults of 1,000 commits and 3 timelines, are only tested.
 - A commit, a backup or a restore writes and syncs its record or its copy before it saves the
   manifest, and pruning saves the manifest before it removes a file.
+- The manifest that's loaded for a command has passed the check for being out of date. Before pruning
+  saves anything, it has also passed the form of the check that skips no unreadable file. What the
+  check finds is only tested.
+- A rescued calendar is a backup that was read, with an unbroken chain of records that were read applied
+  in order, ending at a commit of the name that was asked for. No other commit among the backups and
+  records that were found has that name. Finding them, succeeding whenever there's a chain, and printing
+  the script are only tested.
 
 ## What the compiler checks
 
@@ -98,6 +152,7 @@ write files. That those bytes read back as they were written, or survive a crash
   lock that holds off a prune. That the two locks keep other commands out is only tested.
 - Files are written only by the functions listed in src/main.stet, and removed only by pruning and
   by the tidying of old checkpoints.
+- `rescue` only reads files, and never loads a manifest.
 
 ## What's checked at run time
 
@@ -117,7 +172,13 @@ write files. That those bytes read back as they were written, or survive a crash
 - In generated histories that lose and damage files, no command puts a further commit out of reach,
   apart from those that a prune doesn't retain.
 - One bad segment hides only its own commits from `log`, and stops no commit. If it's the latest, the
-  next commit warns exactly when it can't be restored.
+  next commit warns exactly when it can't be restored. The exception is one from another store that
+  shows a commit the manifest doesn't know, which stops every command until it's moved away.
+- In generated histories with an earlier manifest put back, commands refuse as out of date exactly when
+  a plain reading of every file says so, and `verify` reports a single old copy. Damage to other records
+  or a failing disk doesn't get later history destroyed, and crashes alone cause no such refusal.
+- In generated histories, with or without damage, `rescue` gives each commit's own calendar or refuses,
+  and it reaches every commit that a restore does. Its script reads back as the same calendar.
 - A copy of the manifest from another store, or from a clone that's at another commit, never replaces
   the store's own while that one is intact.
 - Commits go on during a backup or a rebuild. Every command that changes a store is raced with a
