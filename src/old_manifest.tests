@@ -1,7 +1,7 @@
 // An old copy of the manifest is put back.
 import bytes
 import server/scenarios { remove_file, run_command, set_disk_fault, start_command, wait_for }
-import server/scenarios { write_file }
+import server/scenarios { CommandResult, write_file }
 import ./driver { add_each, addition, all_files, contents_of, docket, listed, put_back_manifests }
 import ./driver { refusal, with_store, without_saving_manifest }
 import ./frame
@@ -137,6 +137,33 @@ test "the check doesn't read the backups and earlier segments" with scenarios {
     path = each("db/backups/1-00000000.backup", "db/log/1-00000001.segment")
     set_disk_fault(:stalled(path), optional: true)
     add_each("c")
+  })
+}
+
+// Commits a and b. The manifests lose b while the command is waiting for the file at `path`.
+fn run_while_falling_back(command: Str, path: Str) -> CommandResult {
+  add_each("a")
+  stale = contents_of("db/manifest")
+  add_each("b")
+  set_disk_fault(:stalled("db/{path}"), optional: true)
+  process = start_command("db {command}", piped_input: "commit\n")
+  _ = process.wait_for_exit(1s)
+  put_back_manifests(stale)
+  set_disk_fault(:ok)
+  exit_code = process.wait_for_exit(1m) else panic("still running")
+  CommandResult { exit_code, stdout: process.stdout(), stderr: process.stderr() }
+}
+
+test "a command refuses if the manifest loses the commit that it's working on" with scenarios {
+  (command, path) = each(
+    ("verify", "checkpoints"),
+    ("restore 1:2", "backups/1-00000000.backup"),
+    ("mark monday", "backups/1-00000000.backup"),
+  )
+
+  with_store(() => {
+    stderr = "docket: the manifest has lost commit 1:2 since this command first read it\n"
+    expect run_while_falling_back(command, path) == CommandResult { exit_code: 1, stderr }
   })
 }
 
