@@ -167,6 +167,22 @@ test "a command refuses if the manifest loses the commit that it's working on" w
   })
 }
 
+test "wherever that happens, a command finishes or says so, and lists no lost commit"
+    with scenarios {
+  set_time_limit(120s)
+  command = commands[each(0..commands.size)]
+  path = each("checkpoints", "backups/1-00000000.backup", "log/1-00000001.segment")
+  with_store(() => {
+    outcome = run_while_falling_back(command, path)
+    reasons = ["has lost commit 1:2", "out of date", "isn't on the calendar", "no restore point"]
+    expect outcome.exit_code == 0
+      or (outcome.exit_code == 1 and reasons.any(reason => outcome.stderr.contains(reason)))
+
+    status = run_command("db status").stdout
+    expect not (status.contains("up to 1:1\n") and status.contains("1:2"))
+  })
+}
+
 type Step =
   | add
   | backup
