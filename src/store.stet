@@ -72,8 +72,14 @@ pub fn hold_files(take dir: Path, alone: Bool = false) -> HeldFiles {
   HeldFiles { lock, dir, catalog }
 }
 
-// Catches up with what has been committed or backed up since the catalog was read.
-pub fn HeldFiles.refresh(edit self) { @catalog = read_manifest(@dir).catalog }
+// Catches up with what has been committed or backed up since the catalog was read, at least as far
+// as the commit `seen`.
+pub fn HeldFiles.refresh(edit self, seen: CommitId) {
+  claim if succeeds { @catalog.timelines.has(seen) }
+
+  @catalog = read_manifest(@dir).catalog
+  @catalog.check_still_has(seen)
+}
 
 // Returns the calendar as of the latest commit. Writers go on while it's being read.
 pub fn current(dir: Path) -> Snapshot {

@@ -1,4 +1,5 @@
 // Finds damage before a restore depends on the file.
+import ./catalog { LostCommit }
 import ./manifest
 import ./rebuild
 import ./snapshot
@@ -15,7 +16,10 @@ pub Problems is Shown {
 pub fn problems(dir: Path) -> List<Text> {
   var held = store.hold_files(dir)
   var found = manifest_problems(dir)
-  compare_current_with_log(edit held) catch e { found.push("{e}") }
+  compare_current_with_log(edit held) catch e {
+    if e is LostCommit(lost) { fail lost }
+    found.push("{e}")
+  }
 
   catalog = held.catalog
   for backup in catalog.backups {
@@ -52,7 +56,7 @@ fn manifest_problems(dir: Path) -> List<Text> {
 fn compare_current_with_log(edit held: HeldFiles) {
   current = store.current(held.dir)
   head = current.stamp.id
-  held.refresh()
+  held.refresh(head)
   if rebuild.calendar_at(held, head).image != current {
     fail store.Unreadable { head, fault: :damaged("the calendar differs from its log") }
   }
