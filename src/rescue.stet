@@ -143,6 +143,13 @@ fn Survey.chain_to(self, target: Stamp) -> Chain {
 // The files are read a second time, so that only one calendar and one segment are in memory at
 // once.
 fn replay_chain(dir: Path, chain: Chain) -> Rebuilt {
+  claim if succeeds { result.image.stamp == chain.target and result.is_faithful() }
+  claim if succeeds {
+    any snapshot.load(_, kind, _) returned base { kind is :backup and identical(base, result.base) }
+  }
+
+  claim if succeeds { were_read(result.replayed) }
+
   base = snapshot.load(dir, :backup, chain.backup)
   var rebuilt = Rebuilt { base: proof_only(base), image: base, replayed: proof_only([]) }
   for file in chain.segments {
