@@ -131,6 +131,27 @@ test "a clone's manifest is refused if the log goes on from another commit of th
   })
 }
 
+// Commits one transaction that's longer than several others together.
+fn add_bulk(prefix: Str) {
+  _ = docket("apply", List.filled_by(30, n => "{addition("{prefix}-{n}")}\n").join("") + "commit")
+}
+
+test "a manifest is refused even if later records lie within the bytes that it lists"
+    with scenarios {
+  with_store(100_000, () => {
+    add_each("a")
+    var abandoned = List<u8>()
+    without_saving_manifest(() => {
+      add_bulk("x")
+      abandoned = contents_of("db/manifest")
+    })
+
+    add_each("b c d")
+    put_back_manifests(abandoned)
+    check_all_refuse(["log/1-00000001.segment shows a commit 1:2"])
+  })
+}
+
 test "the check doesn't read the backups and earlier segments" with scenarios {
   with_store(() => {
     add_each("a b")
