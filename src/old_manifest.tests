@@ -267,7 +267,9 @@ fn files_beyond(manifest_file: [u8]) -> List<Text> {
         bytes.try_decode<Record>(next.payload)?.parent else panic("not a record")
       }
 
-      if not state.catalog.timelines.has(shown.id) { found.push(path.trim_prefix("db/")) }
+      is_known = state.catalog.timelines.has(shown.id)
+        and (is_backup or shown.id != state.head.id or shown == state.head)
+      if not is_known { found.push(path.trim_prefix("db/")) }
       at += next.size
     }
   }
@@ -325,6 +327,48 @@ test "every command refuses exactly when a file shows that the manifest is old" 
 
     write_file("db/manifest.spare", current)
     expect docket("list") == listing
+  })
+}
+
+type Write = add | bulk | backup
+type Writes = List<Write> where it.size <= 5
+
+fn make_writes(prefix: Str, writes: [Write]) {
+  for at, write in writes {
+    match write {
+      :add => add_each("{prefix}{at}")
+      :bulk => add_bulk("{prefix}{at}")
+      :backup => _ = docket("backup")
+    }
+  }
+}
+
+test "so they do if the manifest is from a history that went another way" (
+  length: Length,
+  common: Writes,
+  theirs: Writes,
+  ours: Writes,
+  later: Steps,
+) with scenarios {
+  set_time_limit(120s)
+  with_history(length, [], () => {
+    make_writes("both", common)
+    at_parting = all_files()
+    make_writes("twin", theirs)
+    (stray, stray_status) = (contents_of("db/manifest"), docket("status"))
+
+    for path in all_files().keys() { remove_file(path) }
+    for path, contents in at_parting { write_file(path, contents) }
+    make_writes("ours", ours)
+    take_steps("late", later)
+
+    put_back_manifests(stray)
+    witnesses = files_beyond(stray)
+    if witnesses.is_empty() {
+      expect docket("status") == stray_status
+    } else {
+      check_all_refuse(witnesses)
+    }
   })
 }
 
