@@ -64,9 +64,13 @@ The rest:
 - If the two copies are at different commits, the newer has to include the other's, and its own has
   to be in this store's log or backups. Otherwise every command refuses until one is moved away,
   since it may have come from another store.
-- A manifest knows its latest commit by its digest, and the others by their names. A record that
-  passes its checksum can show that it's out of date, even after a damaged one. So can a file from
-  another store, until it's moved away, since the manifest may be the stray.
+- A manifest knows a record's parent by its digest if that's the latest commit. Otherwise it knows
+  commits by their names. A record that passes its checksum can show that it's out of date, even after
+  a damaged one. So can a file from another store, until it's moved away, since the manifest may be the
+  stray.
+- So that commits stay quick, that check reads only where this store's own later history could be, and
+  no segment that has exactly the listed size. So a manifest from a clone that has gone its own way can
+  get past it, if the clone has restored since, or its last segment has the very size of ours.
 - If the disk won't read a file or a folder that might show that, commands go on, unless they would
   destroy something. A prune then exits with 3, and so does a commit or a restore that would write over
   bytes that the manifest doesn't list.

@@ -48,8 +48,9 @@ pub fn check_before_writing(dir: Path, state: Manifest, file: FileId, offset: Si
   if io.stat(file.path(dir)) is some(found) and found.size > offset { check(dir, state) }
 }
 
-// A file that may show later history, from byte `from` on.
-data Suspect { file: FileId, from: Size = 0 }
+// A file that may show later history, from byte `from` on. If the manifest lists it, that takes for
+// granted that it begins with the `listed` records.
+data Suspect { file: FileId, from: Size = 0, listed: Segment? = none }
 
 // Every commit runs the check, so it can't read the whole log. But later history can only be in a
 // file that's named for an unknown commit, or at the end of a timeline's last segment.
@@ -69,7 +70,7 @@ fn suspects(state: Manifest, present: [FileId]) -> List<Suspect> {
     if file.kind is :backup {
       if is_known { none } else { Suspect { file } }
     } else if last_listed.get(first.timeline) is some(listed) and listed.first == first {
-      records_after(state, file, listed.last, listed.size)
+      Suspect { ..records_after(state, file, listed.last, listed.size), listed }
     } else if not is_known or file == around_head {
       records_after(state, file, try Number.of(first.number - 1), 0)
     } else {
@@ -99,14 +100,15 @@ fn Suspect.check(self, dir: Path, state: Manifest) {
 // It looks for a record at every byte, so that a damaged one doesn't hide those after it.
 fn Suspect.check_records(self, dir: Path, state: Manifest) {
   size = io.stat(@file.path(dir))?.size else return
+  from = if @listed is some(listed) and not seems_as_listed(dir, listed, size) { 0 } else { @from }
   end = min(size - frame.header_size, state.segment_bytes)  // No record is added to a full segment.
-  if @from >= end { return }
+  if from >= end { return }
 
   log = io.open(@file.path(dir))
-  headers = log.read_exact(@from, end - @from + frame.header_size) else fail log.error(:changed)
-  var at: Int = @from
+  headers = log.read_exact(from, end - from + frame.header_size) else fail log.error(:changed)
+  var at: Int = from
   while at < end {
-    if frame.stated_size(headers[at - @from..]) is some(length)
+    if frame.stated_size(headers[at - from..]) is some(length)
         and frame.header_size < length <= size - at
         and record_at(log, at, length) is some(record) {
       check_known(state, @file, record.parent)
@@ -115,6 +117,15 @@ fn Suspect.check_records(self, dir: Path, state: Manifest) {
       at += 1
     }
   }
+}
+
+// Whether a file of this size begins with the listed records. If it has others in their place,
+// later history can be anywhere in it. Nearly always it has just the listed size, and then it isn't
+// read.
+fn seems_as_listed(dir: Path, listed: Segment, size: Int) -> Bool {
+  if size <= listed.size { return size == listed.size }
+  start = io.open(listed.file().path(dir)).read_exact(0, listed.size) else return false
+  start.contains(listed.digest.le_bytes())
 }
 
 fn record_at(log: io.File, at: Int, length: Int) -> Record? {
