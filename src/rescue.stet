@@ -79,6 +79,9 @@ pub fn calendar_at(dir: Path, target: CommitId) -> Rebuilt {
   }
 
   claim if succeeds { were_read(result.replayed) }
+  claim if succeeds {
+    any Survey.only_commit_named(_, _) returned only { only == result.image.stamp }
+  }
 
   found = survey(dir)
   replay_chain(dir, found.chain_to(found.only_commit_named(target))) catch Fault(fault) {
@@ -124,6 +127,8 @@ data Chain { backup: Stamp, target: Stamp, commits: Set<Stamp>, segments: List<F
 
 // Follows the target's parents back to the nearest backup.
 fn Survey.chain_to(self, target: Stamp) -> Chain {
+  claim if succeeds { result.target == target }
+
   var at = target, commits = Set<Stamp>(), needed = List<FileId>()
   while not @backups.has(at) {
     link = @records.get(at)
