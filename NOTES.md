@@ -5,6 +5,11 @@
   one that's a commit behind is. That covers one that has missed only restores of commits that it
   knows, or only marks, prunes and backups of those commits. The next prune then removes the files that
   it doesn't list. The calendar is kept, but such a backup may be the last, so take one first.
+- **May a manifest from a clone that has gone its own way ever be believed?** So that commits stay
+  quick, the check reads only where this store's own later history could be, and no segment that has
+  just the listed size. It can therefore miss such a manifest if the clone has restored since they
+  parted, a killed restore left a file on that timeline, or the clone's last segment has the very size
+  of ours. Catching those means reading more of the log at every commit.
 - **Does a commit "bear the name" if it's only known as the parent of a record?** That record may be a
   stray from another store. So if the commit that `rescue` found has a record of its own, it warns and
   prints the script. If it only has a backup, which nothing ties to this log, it refuses.
@@ -68,9 +73,6 @@ The rest:
   commits by their names. A record that passes its checksum can show that it's out of date, even after
   a damaged one. So can a file from another store, until it's moved away, since the manifest may be the
   stray.
-- So that commits stay quick, that check reads only where this store's own later history could be, and
-  no segment that has exactly the listed size. So a manifest from a clone that has gone its own way can
-  get past it, if the clone has restored since, or its last segment has the very size of ours.
 - If the disk won't read a file or a folder that might show that, commands go on, unless they would
   destroy something. A prune then exits with 3, and so does a commit or a restore that would write over
   bytes that the manifest doesn't list.

@@ -102,7 +102,8 @@ about 2 s and 400 MB, plus half a second for each backup.
 
 - A manifest that's just one commit behind looks like a kill, and is believed. NOTES.md has the other
   cases in which no file shows that it's old.
-- A clone's manifest at the very same commit can't be told from this store's.
+- A clone's manifest at the very same commit can't be told from this store's. NOTES.md says when one at
+  another commit can be missed too.
 - `rescue` may offer a commit that was never acknowledged, and carries over no history or restore
   points.
 
@@ -175,8 +176,9 @@ write files. That those bytes read back as they were written, or survive a crash
   next commit warns exactly when it can't be restored. The exception is one from another store that
   shows a commit the manifest doesn't know, which stops every command until it's moved away.
 - In generated histories with an earlier manifest put back, commands refuse as out of date exactly when
-  a plain reading of every file says so, and `verify` reports a single old copy. Damage to other records
-  or a failing disk doesn't get later history destroyed, and crashes alone cause no such refusal.
+  a plain reading of every file says so, and `verify` reports a single old copy. The same refusals
+  are tested with the manifest of a clone that has made other commits and backups. Damage to other
+  records or a failing disk doesn't get later history destroyed, and crashes alone cause no such refusal.
 - In generated histories, with or without damage, `rescue` gives each commit's own calendar or refuses,
   and it reaches every commit that a restore does. Its script reads back as the same calendar.
 - A copy of the manifest from another store, or from a clone that's at another commit, never replaces
