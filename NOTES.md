@@ -1,18 +1,10 @@
 # Notes
 
 ## Open questions about the spec
-- **Should an old manifest be refused when no file shows an unknown commit?** Today it's believed, as
-  one that's a commit behind is. That covers one that has missed only restores of commits that it
-  knows, or only marks, prunes and backups of those commits. The next prune then removes the files that
-  it doesn't list. The calendar is kept, but such a backup may be the last, so take one first.
-- **May a manifest from a clone that has gone its own way ever be believed?** So that commits stay
-  quick, the check reads only where this store's own later history could be, and no segment that has
-  just the listed size. It can therefore miss such a manifest if the clone has restored since they
-  parted, a killed restore left a file on that timeline, or the clone's last segment has the very size
-  of ours. Catching those means reading more of the log at every commit.
-- **Does a commit "bear the name" if it's only known as the parent of a record?** That record may be a
-  stray from another store. So if the commit that `rescue` found has a record of its own, it warns and
-  prints the script. If it only has a backup, which nothing ties to this log, it refuses.
+- **Should a range that `undo` is given skip the restores in it?** The ticket shows `1:5..2:9` as a
+  range, but also refuses any range with a restore in it, and a timeline's first commit is always one.
+  Today the refusal wins, so a range has to stay on one timeline. It names the restore, and a range on
+  each side of that does the job, as in `undo 1:5..1:6 2:8..2:9`.
 
 ## Rules that must always hold
 1. A commit that was acknowledged is never lost, whenever the program is killed or the power fails.
@@ -28,6 +20,10 @@
 8. `rescue` gives the calendar exactly as it stood at that commit, or refuses, and never changes a file.
 9. An out-of-date manifest never causes a record or a backup to be overwritten or removed.
 10. Kills and power cuts alone never make a store refuse as out of date.
+11. An undo touches only hearings that the undone commits named, and never reverses other commits'
+    later work, even work committed while it runs.
+12. An undo is one whole commit or nothing, whenever it's killed, and rewrites no history.
+13. Applying a dry run's script straight away gives the same calendar as the undo.
 
 ## Other rules
 The owner has settled these:
@@ -44,6 +40,34 @@ The owner has settled these:
   between the hole and the latest one stay out of reach.
 - There's no setting for the backups' folder, and a link that leads out of the store is denied.
 - Two hearings may share a room and a time.
+- A limit: an old manifest is believed when no file shows an unknown commit, as one that's a commit
+  behind is. That covers one that has missed only restores of commits that it knows, or only marks,
+  prunes and backups of those commits. The next prune then removes the files that it doesn't list. The
+  calendar is kept, but such a backup may be the last, so take one first.
+- A limit: a manifest from a clone that has gone its own way can be believed. So that commits stay
+  quick, the check reads only where this store's own later history could be, and no segment that has
+  just the listed size. It can therefore miss such a manifest if the clone has restored since they
+  parted, a killed restore left a file on that timeline, or the clone's last segment has the very size
+  of ours.
+- `rescue` may find a second commit of the same name only as the parent of a record, which may be a
+  stray from another store. If the commit that it found has a record of its own, it warns and prints
+  the script. If that only has a backup, which nothing ties to this log, it refuses.
+- `undo` takes commits and ranges, in any order and with repeats. Anything else, even a restore point's
+  name, exits with 2.
+- An undo starts from the calendar just before the earliest of its commits, and makes the changes of
+  each later one that isn't undone, along the latest commit's ancestry. If one of those changes no
+  longer fits, that hearing stays exactly as it is now. An earlier undo is later work like any other.
+- It commits the difference as one ordinary transaction, in order of id: `cancel` for a hearing that
+  goes, `add` for one that comes back, both if the title differs, and otherwise `move`, with the room
+  only if that differs. The note is `--note`, or else `undo` and the commits as typed.
+- It first prints a `check` line, in order of id, for each hearing that an undone commit names and a
+  later one that isn't undone names again, with the last such commit. If no hearing would change, it
+  makes no commit, prints `nothing to undo` after those lines, and exits with 0. `--dry-run` changes no
+  file, and prints a script in which those lines are comments.
+- With or without `--dry-run`, it refuses a commit that doesn't exist, isn't in the latest commit's
+  ancestry, or is 1:0 or a restore, and a range that runs backwards. It also refuses if the commit
+  before the earliest can't be restored, or the log from there on has a gap, damage or records from the
+  wrong branch, even where a later backup covers that.
 
 The rest:
 - A hearing's id, room and title are any text that isn't blank and has no control characters. So is
@@ -86,3 +110,6 @@ The rest:
 - `rescue` reads every backup and segment that has a name the store would give it. It warns of each
   that's damaged, unreadable or holds another commit than its name says, and still exits with 0 if it
   has an answer. It takes no lock.
+- If a restore lands while an undo is reading the history, the undo starts again on the new timeline.
+- An undo needs the current calendar, as any commit does. If the checkpoint is damaged, it refuses and
+  says which commit to restore first, and so does a dry run.
