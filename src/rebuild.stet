@@ -195,18 +195,34 @@ pub fn log_reaches(dir: Path, catalog: Catalog, base: Stamp, target: CommitId) -
   require catalog.timelines.has(target)
 
   if not catalog.timelines.is_ancestor(base.id, target) { return false }
+  _ = follow_log(dir, catalog, base, target, _ => {}) catch _ { return false }
+  true
+}
+
+// Visits the record of each commit after `base` that leads to `target`, oldest first, and returns
+// the target's stamp. The caller has to hold the files, or have a writer's turn.
+pub fn follow_log(
+  dir: Path,
+  catalog: Catalog,
+  base: Stamp,
+  target: CommitId,
+  visit: fn(Record),
+) -> Stamp {
+  require catalog.timelines.has(target)
+
   var reached = base
   for segment in catalog.segments {
     if not catalog.needs(base.id.number, target, segment) { continue }
-    entries = segment.load(dir) catch _ { return false }
-    for entry in entries {
+    for entry in segment.load(dir) {
       id = entry.record.id
       if id.number > base.id.number and catalog.timelines.is_ancestor(id, target) {
-        check_follows(entry.record, reached) catch _ { return false }
+        check_follows(entry.record, reached)
+        visit(entry.record)
         reached = entry.stamp()
       }
     }
   }
 
-  reached.id == target
+  if reached.id != target { fail gap_after(reached.id) }
+  reached
 }

@@ -106,3 +106,23 @@ test "the log reaches a commit only if no record on the way is left out"
   _ = catalog.segments.remove(each(0..3))
   expect not log_reaches("db", catalog, origin, head)
 }
+
+test "following the log visits only the target's ancestry, oldest first" with scenarios {
+  with_store(each(1, 100_000), () => {
+    add_each("a b c")
+    _ = docket("restore 1:2")
+    add_each("d")
+    var disk = FakeDisk.new()
+    for path, contents in driver.all_files() { disk.files[path] = contents }
+
+    with Fs, Disk, FileInfo, FileControl = take disk {
+      state = store.read_manifest("db")
+      var visited = List<Text>()
+      reached = follow_log("db", state.catalog, state.catalog.backups[0], state.head.id, record => {
+        visited.push("{record.id}")
+      })
+
+      expect visited == ["1:1", "1:2", "2:3", "2:4"] and reached == state.head
+    }
+  })
+}
