@@ -89,6 +89,11 @@ pub fn current(dir: Path) -> Snapshot {
   calendar_at_head(state, checkpoint)
 }
 
+// The same, for a caller that has a writer's turn.
+pub fn current_in(turn: Turn) -> Snapshot {
+  calendar_at_head(turn.state, open_checkpoint(turn.dir, turn.state))
+}
+
 // Once it's open, the checkpoint can be read without the lock, even if a writer removes it.
 fn open_current(dir: Path) -> (Manifest, io.File) {
   _lock = manifest.lock(dir, shared: true)
@@ -141,27 +146,51 @@ pub fn Writer.new(take dir: Path) -> Writer { Writer { dir } }
 
 // Makes all of the changes or none. The commit is durable once this returns.
 pub fn Writer.commit(edit self, changes: [Change], note: Label?) -> CommitId {
+  claim if succeeds { commit returned _ }
+  claim before commit(_, was, made, _) {
+    made == changes and any Writer.take_latest(_, _) returned latest { identical(latest, was) }
+  }
+
+  var turn = manifest.take_turn(@dir)
+  now = commit(edit turn, @take_latest(turn), changes, note)
+  id = now.stamp.id
+  @latest = now
+  id
+}
+
+fn Writer.take_latest(edit self, turn: Turn) -> Snapshot {
+  match @latest.take() {
+    some(latest) if latest.stamp == turn.state.head => latest
+    else => current_in(turn)
+  }
+}
+
+// Commits in a turn that the caller has taken, so that the changes can depend on the current
+// calendar, `was`. Returns the new one.
+pub fn commit(edit turn: Turn, take was: Snapshot, changes: [Change], note: Label?) -> Snapshot {
+  proved require was.stamp == turn.state.head
   claim before Turn.save(_, _) { segments.start returned _ or Segment.extended returned _ }
   claim if succeeds { Turn.save returned _ }
 
   // The log, the manifest and any new checkpoint each get the whole transaction.
-  claim before segments.start(_, record) { records_next(record, changes) }
-  claim before Segment.extended(_, _, record) { records_next(record, changes) }
-  claim before Turn.save(turn, next) {
-    adds_to_recent(turn.state, changes, next) or has_checkpoint_with(changes, next)
+  claim before segments.start(_, record) { records_next(old turn.state, record, changes) }
+  claim before Segment.extended(_, _, record) { records_next(old turn.state, record, changes) }
+  claim before Turn.save(saving, next) {
+    adds_to_recent(saving.state, changes, next)
+      or has_checkpoint_with(old was.calendar, changes, next)
   }
 
-  var turn = manifest.take_turn(@dir), state = turn.state
-  calendar = @take_calendar(state).after(changes)
+  var state = turn.state
+  calendar = was.calendar.after(changes)
 
   id = state.catalog.timelines.advance()
   record = Record { id, parent: state.head, time: Clock.now(), changes, note }
-  segment = if open_segment(@dir, state) is some(open) {
-    freshness.check_before_writing(@dir, turn.state, open.file(), open.size)
-    open.extended(@dir, record)
+  segment = if open_segment(turn.dir, state) is some(open) {
+    freshness.check_before_writing(turn.dir, turn.state, open.file(), open.size)
+    open.extended(turn.dir, record)
   } else {
-    freshness.check_before_writing(@dir, turn.state, FileId { kind: :segment, commit: id }, 0)
-    segments.start(@dir, record)
+    freshness.check_before_writing(turn.dir, turn.state, FileId { kind: :segment, commit: id }, 0)
+    segments.start(turn.dir, record)
   }
 
   state.catalog.put_segment(segment)
@@ -174,13 +203,12 @@ pub fn Writer.commit(edit self, changes: [Change], note: Label?) -> CommitId {
     turn.save(state)
   }
 
-  @latest = now
-  id
+  now
 }
 
 // Whether this record has these changes, and follows the latest commit.
-spec fn records_next(record: Record, changes: [Change]) -> Bool {
-  record.changes == changes and last manifest.load returned state and record.parent == state.head
+spec fn records_next(state: Manifest, record: Record, changes: [Change]) -> Bool {
+  record.changes == changes and record.parent == state.head
 }
 
 spec fn adds_to_recent(state: Manifest, changes: [Change], next: Manifest) -> Bool {
@@ -188,21 +216,12 @@ spec fn adds_to_recent(state: Manifest, changes: [Change], next: Manifest) -> Bo
 }
 
 // Whether the calendar of `next` is a checkpoint, which was saved with these changes made.
-spec fn has_checkpoint_with(changes: [Change], next: Manifest) -> Bool {
+spec fn has_checkpoint_with(was: Calendar, changes: [Change], next: Manifest) -> Bool {
   next.checkpoint == next.head
     and next.recent.is_empty()
     and any Snapshot.save(saved, _, kind) returned _ {
-      kind is :checkpoint
-        and saved.stamp == next.head
-        and any Writer.take_calendar(_, _) returned was { was.becomes(changes, saved.calendar) }
+      kind is :checkpoint and saved.stamp == next.head and was.becomes(changes, saved.calendar)
     }
-}
-
-fn Writer.take_calendar(edit self, state: Manifest) -> Calendar {
-  match @latest.take() {
-    some(latest) if latest.stamp == state.head => latest.calendar
-    else => calendar_at_head(state, open_checkpoint(@dir, state)).calendar
-  }
 }
 
 // Returns the segment that the next commit should go in, or none if it should start a new one.

@@ -39,3 +39,16 @@ test "a store that has lost its manifests isn't written over" {
   for name in manifest.copies { io.remove("db/{name}") }
   expect create("db", 1000) fails NotEmpty { dir: "db" }
 }
+
+test "a caller can read the current calendar and commit in one turn" {
+  create("db", 1000)
+  var writer = Writer.new("db")
+  _ = writer.commit([addition("a"), addition("b")], none)
+
+  var turn = manifest.take_turn("db")
+  was = current_in(turn)
+  expect was.calendar.hearings.keys() == ["a", "b"]
+  now = commit(edit turn, was, [:cancel("b")], none)
+  expect now.stamp.id.number == 2 and now.calendar.hearings.keys() == ["a"]
+  expect current_in(turn) == now
+}
