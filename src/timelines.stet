@@ -28,6 +28,13 @@ pub fn Timelines.has(self, commit: CommitId) -> Bool {
   commit.timeline <= @all.size and @all[commit.timeline - 1].owns(commit.number)
 }
 
+// A timeline's first commit, which is the restore that started it, or else 1:0.
+pub fn Timelines.start(self, timeline: TimelineId) -> CommitId {
+  require timeline <= @all.size
+
+  CommitId { timeline, number: (@all[timeline - 1].fork?.number else -1) + 1 }
+}
+
 pub fn Timelines.tip(self, timeline: TimelineId) -> CommitId {
   require timeline <= @all.size
 
