@@ -17,8 +17,10 @@ import ./restore
 import ./retention
 import ./script
 import ./segments
+import ./selection { Ranges }
 import ./snapshot
 import ./store
+import ./undo
 import ./verify
 
 // These are all the ways in which a file is written or removed.
@@ -55,6 +57,7 @@ type Command =
   | status  // list the timelines, backups and restore points
   | backup  // take a base backup, while writes go on
   | restore(commit: Target, Note)  // go back to a commit, on a new timeline
+  | undo(commits: Ranges, Undoing)  // take back commits or ranges of them, and keep later work
   | mark(name: PointName, commit: Target?)  // name a restore point, which pruning will spare
   | unmark(name: PointName)  // remove a restore point's name
   | prune(Pruning)  // remove the files that no retained commit needs
@@ -78,6 +81,10 @@ data Pruning {
   keep_timelines: retention.Count = 3,   // do that for this many of the newest timelines
 }
 
+data Undoing {
+  note: Label?,  // why, for the log
+}
+
 data Note {
   note: Label?,  // why, for the log
 }
@@ -91,14 +98,14 @@ Unacknowledged is Shown {
   fn text(self) -> Text { "{@message}, but that couldn't be printed: {@cause}" }
 }
 
-fn acknowledge(message: Str) {
-  io.write_stdout("{message}\n") catch cause { fail Unacknowledged { message, cause } }
+fn acknowledge(message: Str, first_lines: Str = "") {
+  io.write_stdout("{first_lines}{message}\n") catch cause { fail Unacknowledged { message, cause } }
 }
 
 fn print(text: Str) { io.with_stdout(add => add(text)) }
 
 fn commit_one(dir: Path, change: Change, options: Note) {
-  claim before acknowledge(_) { store.Writer.commit returned _ }
+  claim before acknowledge(_, _) { store.Writer.commit returned _ }
 
   var writer = store.Writer.new(dir)
   id = writer.commit([change], options.note)
@@ -108,7 +115,7 @@ fn commit_one(dir: Path, change: Change, options: Note) {
 fn apply_script(dir: Path, file: cli.File?) {
   var writer = store.Writer.new(dir), parser = script.Parser.new()
   io.reader_or_stdin(file?.path()).each_line(line => {
-    claim before acknowledge(_) { store.Writer.commit returned _ }
+    claim before acknowledge(_, _) { store.Writer.commit returned _ }
 
     if parser.feed(line) is some(transaction) {
       id = writer.commit(transaction.changes, transaction.note)
@@ -128,6 +135,16 @@ fn calendar_at(dir: Path, at: Target?) -> Calendar {
 fn print_log(dir: Path, tip: Target?, options: Logging) {
   held = store.hold_files(dir)
   reports.print_log(held, held.catalog.resolve(tip), options.changes)
+}
+
+fn undo_commits(dir: Path, ranges: Ranges, options: Undoing) {
+  note = options.note else undo.default_note(ranges)
+  outcome = undo.run(dir, ranges, note)
+  checks = outcome.checks.map(check => "{check}\n").join("")
+  match outcome.commit {
+    some(id) => acknowledge("committed {id}", checks)
+    none => print("{checks}nothing to undo\n")
+  }
 }
 
 fn prune_files(dir: Path, options: Pruning) {
@@ -176,6 +193,7 @@ fn run(dir: Path, command: Command) {
       restore.Restored { fork, left, head } = restore.run(dir, target, options.note)
       acknowledge("restored {fork} as commit {head}, leaving timeline {left.timeline} at {left}")
     }
+    :undo(ranges, options) => undo_commits(dir, ranges, options)
     :mark(name, target) => acknowledge("marked {points.mark(dir, name, target)} as {name}")
     :unmark(name) => {
       points.unmark(dir, name)

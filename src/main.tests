@@ -83,7 +83,8 @@ test "a folder that isn't a store is left alone" with scenarios {
   with_store(() => {
     write_file("papers/brief.txt", "x")
     before = all_files()
-    command = each("backup", "restore 1:0", "mark monday", "prune", "verify", "cancel a")
+    command =
+      each("backup", "restore 1:0", "mark monday", "prune", "verify", "cancel a", "undo 1:1")
     expect run_command("papers {command}").stderr == "docket: there's no store in papers\n"
     expect all_files() == before
   })

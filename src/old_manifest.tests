@@ -180,6 +180,7 @@ test "a command refuses if the manifest loses the commit that it's working on" w
     ("verify", "checkpoints"),
     ("restore 1:2", "backups/1-00000000.backup"),
     ("mark monday", "backups/1-00000000.backup"),
+    ("undo 1:1", "backups/1-00000000.backup"),
   )
 
   with_store(() => {
@@ -289,6 +290,7 @@ const commands: List<Text> = [
   "apply",
   "backup",
   "restore 1:0",
+  "undo 1:1",
   "mark monday",
   "unmark start",
   "prune",
