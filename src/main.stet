@@ -82,7 +82,8 @@ data Pruning {
 }
 
 data Undoing {
-  note: Label?,  // why, for the log
+  dry_run: Bool,  // change nothing, and print a script for apply
+  note: Label?,   // why, for the log
 }
 
 data Note {
@@ -139,7 +140,9 @@ fn print_log(dir: Path, tip: Target?, options: Logging) {
 
 fn undo_commits(dir: Path, ranges: Ranges, options: Undoing) {
   note = options.note else undo.default_note(ranges)
-  outcome = undo.run(dir, ranges, note)
+  outcome = undo.run(dir, ranges, note, options.dry_run)
+  if options.dry_run { return print(outcome.script(note)) }
+
   checks = outcome.checks.map(check => "{check}\n").join("")
   match outcome.commit {
     some(id) => acknowledge("committed {id}", checks)

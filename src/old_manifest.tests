@@ -291,6 +291,7 @@ const commands: List<Text> = [
   "backup",
   "restore 1:0",
   "undo 1:1",
+  "undo 1:1 --dry-run",
   "mark monday",
   "unmark start",
   "prune",

@@ -78,7 +78,16 @@ fn add_line(id: Str, hearing: Hearing) -> Text {
   shlex.join(["add", id, "{hearing.slot}", hearing.room, hearing.title])
 }
 
+fn commit_line(note: Str) -> Text { shlex.join(["commit", note]) }
+
+// The transaction that makes these changes.
+pub fn making(changes: [Change], note: Str) -> Text {
+  var text = ""
+  for change in changes { text += "{line_for(change)}\n" }
+  text + commit_line(note) + "\n"
+}
+
 // The transaction that makes this calendar in a new store.
 pub fn recreating(calendar: Calendar, note: Str) -> Text {
-  calendar.listing_as(add_line) + shlex.join(["commit", note]) + "\n"
+  calendar.listing_as(add_line) + commit_line(note) + "\n"
 }

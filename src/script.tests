@@ -8,6 +8,12 @@ test "any changes read back from their lines" (changes: List<Change>) {
   parser.finish()
 }
 
+test "any transaction reads back from its script" (changes: List<Change>, note: Label) {
+  var parser = Parser.new()
+  made = making(changes, note).lines().filter_map(line => parser.feed(line))
+  expect made == [Transaction { changes, note }]
+}
+
 test "any calendar is recreated by its script, in the listing's order" (
   hearings: List<(Label, Hearing)>,
 ) {

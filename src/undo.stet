@@ -1,22 +1,33 @@
 // Undoes commits with a new one, which keeps the work that was done since.
-import ./calendar { Change, Label }
+import io
+import ./calendar { Calendar, Change, Label }
 import ./catalog { Catalog }
 import ./files { Fault }
 import ./history { CommitId, Stamp }
 import ./manifest { Turn }
 import ./rebuild
 import ./rework { Check, Rework }
+import ./script
 import ./selection { Ranges, Selection }
 import ./store { HeldFiles }
 
 // `commit` is none if none was made.
 pub data Outcome { checks: List<Check>, changes: List<Change>, commit: CommitId? = none }
 
+// What a dry run prints, which `apply` can run.
+pub fn Outcome.script(self, note: Str) -> Text {
+  comments = @checks.map(check => "# {check}\n").join("")
+  comments + if @changes.is_empty() { "# nothing to undo\n" } else { script.making(@changes, note) }
+}
+
 pub fn default_note(ranges: Ranges) -> Label {
   "undo " + ranges.map(range => range.typed).join(" ")
 }
 
-pub fn run(dir: Path, ranges: Ranges, note: Label) -> Outcome {
+pub fn run(dir: Path, ranges: Ranges, note: Label, is_dry_run: Bool) -> Outcome {
+  claim if is_dry_run { store.commit never called }
+  claim never uses files except [files.read, io.lock, io.sync, store.commit]
+
   loop {
     held = store.hold_files(dir)
     var reading = read_history(held, selection.select(held.catalog, ranges))
@@ -31,14 +42,14 @@ pub fn run(dir: Path, ranges: Ranges, note: Label) -> Outcome {
     reading.catch_up(turn)
     was = store.current_in(turn)
     outcome = plan(reading.rework, was.calendar)
-    if outcome.changes.is_empty() { return outcome }
+    if is_dry_run or outcome.changes.is_empty() { return outcome }
     now = store.commit(edit turn, was, outcome.changes, note)
     return Outcome { ..outcome, commit: now.stamp.id }
   }
 }
 
 // It consumes the rework, so that the commit doesn't have to share memory with a second calendar.
-fn plan(take rework: Rework, current: calendar.Calendar) -> Outcome {
+fn plan(take rework: Rework, current: Calendar) -> Outcome {
   Outcome { checks: rework.checks(), changes: rework.changes(current) }
 }
 

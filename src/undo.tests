@@ -28,6 +28,27 @@ const trial = """
   commit
   """
 
+test "a dry run prints a script, and changes no file" with scenarios {
+  with_store(262_144, () => {
+    _ = docket("apply", trial)
+    before = all_files()
+    expect docket("undo 1:2..1:3 --dry-run").lines() == [
+      "# check CV-101: changed again in 1:5",
+      "# check CV-102: changed again in 1:4",
+      "# check XX-2: changed again in 1:5",
+      "add CR-207 2027-03-01T11:00 2A 'State v. Doe'",
+      "move CV-101 2027-03-08T10:30 4B",
+      "move CV-99 2027-03-02T11:00",
+      "cancel FM-9",
+      "add FM-9 2027-03-03T14:00 1C 'In re Gray'",
+      "cancel XX-1",
+      "commit 'undo 1:2..1:3'",
+    ]
+    expect docket("undo 1:3 --dry-run --note \"clerk's\"").ends_with("\ncommit 'clerk'\\''s'\n")
+    expect all_files() == before
+  })
+}
+
 test "a bad import is undone after a restore, and the work since is kept" with scenarios {
   with_store(262_144, () => {
     _ = docket("apply", trial)
@@ -76,6 +97,8 @@ test "if no hearing would change, no commit is made" with scenarios {
     before = all_files()
     expect docket("undo 1:2") == "nothing to undo\n"
     expect docket("undo 1:1") == "check a: changed again in 1:3\nnothing to undo\n"
+    expect docket("undo 1:2 --dry-run") == "# nothing to undo\n"
+    expect docket("undo 1:1 --dry-run") == "# check a: changed again in 1:3\n# nothing to undo\n"
     expect all_files() == before
   })
 }
@@ -90,7 +113,7 @@ test "anything but commits and ranges is a wrong command line" with scenarios {
 }
 
 // Each test of a refusal runs once with each of these.
-fn each_undo() -> Text { "undo" }
+fn each_undo() -> Text { each("undo", "undo --dry-run") }
 
 test "commits that can't be undone are refused" with scenarios {
   with_store(() => {
