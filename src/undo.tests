@@ -1,3 +1,4 @@
+import system { FakeDisk }
 import server/scenarios { remove_file, run_command, start_command, write_file }
 import ./driver { add_each, all_files, contents_of, damage, docket, listed, refusal, with_store }
 
@@ -192,4 +193,19 @@ test "an undo whose output is lost isn't reported as refused" with scenarios {
     process.close_output()
     expect process.wait_for_exit(1m) == 4 and listed() == "a"
   })
+}
+
+test "an undo refuses if the last commit that it read gives way to another of that name"
+    with Fs, Disk, FileInfo, FileControl = FakeDisk.new() {
+  store.create("db", 1)
+  var writer = store.Writer.new("db")
+  first = writer.commit([], none)
+  stale = io.read("db/manifest")
+  second = writer.commit([], "read")
+
+  held = store.hold_files("db")
+  var reading = read_history(held, Selection { commits: Set.of([first]), base: history.origin })
+  for name in manifest.copies { io.save("db/{name}", stale) }
+  expect writer.commit([], "not read") == second
+  expect reading.catch_up(manifest.take_turn("db")) fails catalog.LostCommit { commit: second }
 }
