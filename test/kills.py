@@ -1,5 +1,5 @@
 #!/usr/bin/env python3
-"""Kills the built program, $PROGRAM, at random moments while it commits, backs up, restores and prunes."""
+"""Kills the built program, $PROGRAM, at random moments while it commits, backs up, restores, undoes and prunes."""
 import os
 import random
 import subprocess
@@ -75,6 +75,15 @@ for turn in range(100):
     else:
         assert shared_room() == restored_room and shared_room("--at", left) == room
         room = restored_room
+
+for turn in range(30):
+    write_moves([f"bad{turn}"])
+    bad = docket("apply", "moves").split()[1]
+    [printed] = kill_soon([start("undo", bad)])
+    if latest_commit() == bad:
+        assert not printed and shared_room() == f"bad{turn}"
+        docket("undo", bad)
+    assert shared_room() == room and shared_room("--at", bad) == f"bad{turn}"
 
 assert shared_room("--at", "first") == "first"
 

@@ -36,3 +36,21 @@ cp -R court/backups court/log copy
 "$PROGRAM" new init
 "$PROGRAM" new apply rescued
 "$PROGRAM" new list | cmp - before
+
+# Undoing an import that scrambled every hearing keeps the 1,200 commits that followed it.
+awk 'BEGIN {
+  for (n = 0; n < 200000; n++) printf "move CV-%d 1970-01-01T00:00 nowhere\n", n
+  print "commit"
+}' | docket apply
+awk 'BEGIN { for (n = 0; n < 1200; n++) printf "move CV-%d 2027-05-01T10:00\ncommit\n", n }' > later
+docket apply later > acknowledged
+cp -R court twin
+docket undo 2:503 --dry-run | "$PROGRAM" twin apply
+docket undo 2:503 > undone
+[ "$(grep -c '^check ' undone)" -eq 1200 ]
+[ "$(tail -n 1 undone)" = 'committed 2:1704' ]
+
+"$PROGRAM" new apply later > acknowledged
+"$PROGRAM" new list > expected
+docket list | cmp - expected
+"$PROGRAM" twin list | cmp - expected
