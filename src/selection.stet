@@ -1,6 +1,7 @@
 // Which commits an undo is of, and whether they can be undone.
 import ./catalog { Catalog }
 import ./history { CommitId }
+import ./timelines { Timelines, ancestry_is_a_line, stays_on_timeline }
 
 // The commits from `first` to `last`, with the word that named them.
 pub data Range { first: CommitId, last: CommitId, typed: Text }
@@ -36,10 +37,35 @@ pub Refusal is Shown {
   }
 }
 
+spec fn Range.holds(self, commit: CommitId) -> Bool {
+  commit.timeline == @last.timeline and @first.number <= commit.number <= @last.number
+}
+
+// Whether the range runs forward in the latest commit's ancestry, and has neither 1:0 nor a
+// restore, which are the commits with no parent on their own timeline.
+spec fn can_undo(tree: Timelines, range: Range) -> Bool {
+  tree.leads_to(tree.head(), range.first)
+    and tree.leads_to(tree.head(), range.last)
+    and range.holds(range.first)
+    and tree.parent(range.first)?.timeline == range.first.timeline
+}
+
 // `base` is the commit before the earliest of them.
 pub data Selection { commits: Set<CommitId>, base: CommitId }
 
 pub fn select(catalog: Catalog, ranges: Ranges) -> Selection {
+  claim succeeds == every range in ranges { can_undo(catalog.timelines, range) }
+  claim if succeeds {
+    every commit: CommitId {
+      result.commits.has(commit) == any range in ranges { range.holds(commit) }
+    }
+  }
+
+  claim if succeeds {
+    any range in ranges { catalog.timelines.parent(range.first) == result.base }
+      and every range in ranges { result.base.number < range.first.number }
+  }
+
   var commits = Set<CommitId>(), earliest = ranges[0].first
   for range in ranges {
     check(catalog, range)
@@ -53,18 +79,22 @@ pub fn select(catalog: Catalog, ranges: Ranges) -> Selection {
   Selection { commits, base: CommitId { ..earliest, number: earliest.number - 1 } }
 }
 
-// A range that passes lies on one timeline, and so does the commit before it.
 fn check(catalog: Catalog, range: Range) {
-  tree = catalog.timelines
-  for end in [range.first, range.last] {
-    commit = catalog.resolve(:commit(end))
-    if not tree.is_ancestor(commit, tree.head()) { fail Refusal.off_branch(commit, tree.head()) }
-  }
+  claim succeeds == can_undo(catalog.timelines, range)
 
+  check_in_ancestry(catalog, range.first)
+  check_in_ancestry(catalog, range.last)
   if range.first.number > range.last.number { fail Refusal.backwards(range) }
 
-  start = tree.start(range.last.timeline)
+  proof ancestry_is_a_line(catalog.timelines, catalog.timelines.head(), range.last, range.first)
+  proof stays_on_timeline(catalog.timelines, range.last, range.first)
+  start = catalog.timelines.start(range.last.timeline)
   if range.first.number <= start.number {
     fail if start == history.origin { Refusal.origin } else { Refusal.restore(start) }
   }
+}
+
+fn check_in_ancestry(catalog: Catalog, named: CommitId) {
+  (commit, latest) = (catalog.resolve(:commit(named)), catalog.timelines.head())
+  if not catalog.timelines.is_ancestor(commit, latest) { fail Refusal.off_branch(commit, latest) }
 }

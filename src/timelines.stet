@@ -162,3 +162,13 @@ pub proof fn ancestry_is_a_line(
 
   if tree.parent(tip) is some(parent) { ancestry_is_a_line(tree, parent, middle, earlier) }
 }
+
+// An ancestry has nothing but a timeline's own commits from that timeline's start on.
+pub proof fn stays_on_timeline(tree: Timelines, later: CommitId, earlier: CommitId) {
+  require tree.has(later)
+  claim if tree.leads_to(later, earlier) and earlier.number >= tree.start(later.timeline).number {
+    earlier.timeline == later.timeline
+  }
+
+  skip_to_fork(tree, later, earlier)
+}

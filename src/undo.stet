@@ -27,6 +27,15 @@ pub fn default_note(ranges: Ranges) -> Label {
 pub fn run(dir: Path, ranges: Ranges, note: Label, is_dry_run: Bool) -> Outcome {
   claim if is_dry_run { store.commit never called }
   claim never uses files except [files.read, io.lock, io.sync, store.commit]
+  claim store.commit.calls.size <= 1
+
+  // It commits the rework's changes to the current calendar, after catching up in the same turn.
+  claim before store.commit(turn, was, changes, _) {
+    any Reading.catch_up(_, caught_up_in) returned _ { identical(caught_up_in.state, turn.state) }
+      and any Rework.changes(_, current) returned planned {
+        planned == changes and identical(current, was.calendar)
+      }
+  }
 
   loop {
     held = store.hold_files(dir)
@@ -87,6 +96,8 @@ fn Reading.read_on(edit self, dir: Path, catalog: Catalog) {
 
 // Reads what was committed meanwhile.
 fn Reading.catch_up(edit self, turn: Turn) {
+  claim if succeeds { @reached == turn.state.head }
+
   @read_on(turn.dir, turn.state.catalog)
 
   // If the manifest fell back, a new commit may have taken the name of the last one that was read.
