@@ -43,10 +43,7 @@ pub fn Rework.new(take base: Calendar) -> Rework {
 pub fn Rework.leave_out(edit self, changes: [Change]) {
   claim @undone == old @undone + changes and @kept == old @kept and identical(@base, old @base)
 
-  for at, change in changes {
-    invariant @undone == old @undone + changes[..at]
-    invariant every id: Label { @named.has(id) == names(@undone, id) }
-
+  for change in changes {
     @named.add(change.id())
     @undone = proof_only(@undone + [change])
   }

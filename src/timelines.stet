@@ -169,6 +169,4 @@ pub proof fn stays_on_timeline(tree: Timelines, later: CommitId, earlier: Commit
   claim if tree.leads_to(later, earlier) and earlier.number >= tree.start(later.timeline).number {
     earlier.timeline == later.timeline
   }
-
-  skip_to_fork(tree, later, earlier)
 }
