@@ -1,7 +1,8 @@
 # docket
 
 A crash-safe store for a court's hearing calendar. It logs every transaction, takes backups while
-writes go on, and restores any commit. Each restore starts a new timeline, so it can be undone too.
+writes go on, and restores any commit. Each restore starts a new timeline, so the one that it left can
+be restored too. It can also undo a bad commit, and keep the work done since.
 
 Build it with `stet build`, which writes tmp/main, and put that on your PATH as `docket`.
 
@@ -27,10 +28,10 @@ docket court prune --keep-commits 100
 docket court verify
 ```
 
-A commit is named TIMELINE:NUMBER, and a name from `mark` works wherever a commit does. It's
-acknowledged when `committed …` is printed. `prune` retains the named commits, and the last 1,000
-commits that lead to the end of each of the 3 newest timelines, unless you pass `--keep-commits` or
-`--keep-timelines`. `docket --help` lists every command.
+A commit is named TIMELINE:NUMBER, and a name from `mark` works wherever a commit does, except in
+`undo` and `rescue`. It's acknowledged when `committed …` is printed. `prune` retains the named commits,
+and the last 1,000 commits that lead to the end of each of the 3 newest timelines, unless you pass
+`--keep-commits` or `--keep-timelines`. `docket --help` lists every command.
 
 | Exit code | Meaning |
 |-|-|
@@ -38,6 +39,48 @@ commits that lead to the end of each of the 3 newest timelines, unless you pass 
 | 2 | The command line is wrong. |
 | 3 | A file couldn't be read or written. No commit was made, beyond those acknowledged. |
 | 4 | The change may have been made, but wasn't acknowledged. Check with `log` before retrying. |
+
+## Undoing a bad commit
+
+`undo` makes the calendar what it would be had some commits never been made, and keeps the work done
+since. Say that nobody had restored the example above, and a clerk went on after the bad import:
+
+```sh
+docket court move CV-101 2027-03-08T10:00   # committed 1:4, and still in the basement
+docket court undo 1:3 --dry-run
+```
+```
+# check CV-101: changed again in 1:4
+add CR-207 2027-03-01T11:00 2A 'State v. Doe'
+move CV-101 2027-03-08T10:00 4B
+commit 'undo 1:3'
+```
+
+CV-101 keeps its new time and gets its old room back. A dry run changes nothing, and prints a script
+that you could edit and give to `apply`. Without `--dry-run`, it commits those changes:
+
+```sh
+docket court undo 1:3 --note 'bad import'   # check CV-101: changed again in 1:4
+                                            # committed 1:5
+```
+
+Look at each hearing that has a `check` line, since an undone commit named it and so did later work. If
+that work no longer fits, as when a clerk has moved a hearing that the import added, the hearing stays
+exactly as it is now. You can give several commits, and ranges such as `1:5..1:9`. A range can't have a
+restore in it, so give one for each timeline. An undo is an ordinary commit, and can itself be undone.
+
+Restore instead when:
+- you don't want the later work either, or can't tell which commits were bad;
+- the mistake was a restore, or the calendar that you want is on a branch that was left;
+- `undo` refuses because the log since the bad commit has a gap or damage, but the commit before it can
+  still be restored.
+
+An undo needs the commit before the earliest one, and all of the log since. So don't prune until you've
+undone it: by default a prune retains only the last 1,000 commits.
+
+With a million hearings, undoing a commit of 5,000 changes that 1,200 others have followed takes about
+1.1 s and 400 MB, where a restore takes 0.75 s. Undoing a change to every one takes about 2.7 s and
+600 MB. Others can commit while it reads the history, and wait only while it catches up and commits.
 
 ## The files
 
@@ -144,6 +187,16 @@ write files. That those bytes read back as they were written, or survive a crash
   in order, ending at a commit of the name that was asked for. No other commit among the backups and
   records that were found has that name. Finding them, succeeding whenever there's a chain, and printing
   the script are only tested.
+- An undo accepts exactly the ranges that run forward in the latest commit's ancestry, as it found that,
+  and have neither 1:0 nor a restore. It selects just their commits, and the one before the earliest as
+  its start. Starting again after a restore is only tested.
+- Given the starting calendar and the undone and later changes, an undo's transaction fits the current
+  calendar, and mentions only hearings that an undone change named. Each of those ends up as the later
+  changes alone would leave it, or stays as it is if one of them doesn't fit. If a hearing's last later
+  change shows on the calendar, it still does afterward. Reading those changes from the log, the order
+  and form of the transaction's lines, and the `check` lines are only tested.
+- An undo writes nothing but that transaction, in at most one commit, and only after catching up with
+  the latest commit in the same writer's turn. A dry run makes no commit.
 
 ## What the compiler checks
 
@@ -169,6 +222,9 @@ write files. That those bytes read back as they were written, or survive a crash
   failures at each file operation, and real kills at random moments.
 - From the command line to the listing, a restore gives exactly the calendar of its commit: generated
   histories against a plain model.
+- From the command line to the listing, an undo and its dry run's script give the same calendar as a
+  plain model, in generated histories with restores and earlier undos. Commits and restores that land
+  while it runs are taken into account.
 - Gaps, damage and wrong-branch records are refused and explained, with every file left as it was.
 - In generated histories that lose and damage files, no command puts a further commit out of reach,
   apart from those that a prune doesn't retain.
