@@ -139,6 +139,9 @@ fn print_log(dir: Path, tip: Target?, options: Logging) {
 }
 
 fn undo_commits(dir: Path, ranges: Ranges, options: Undoing) {
+  claim before acknowledge(_, _) { store.commit returned _ }
+  claim if options.dry_run { store.commit never called }
+
   note = options.note else undo.default_note(ranges)
   outcome = undo.run(dir, ranges, note, options.dry_run)
   if options.dry_run { return print(outcome.script(note)) }
