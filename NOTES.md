@@ -1,10 +1,11 @@
 # Notes
 
 ## Open questions about the spec
-- **Should a range that `undo` is given skip the restores in it?** The ticket shows `1:5..2:9` as a
-  range, but also refuses any range with a restore in it, and a timeline's first commit is always one.
-  Today the refusal wins, so a range has to stay on one timeline. It names the restore, and a range on
-  each side of that does the job, as in `undo 1:5..1:6 2:8..2:9`.
+- **Should `--keep-backups` remove a backup that nothing can stand in for?** The ticket clears out all
+  between the oldest and the N newest, since a restore can start earlier and replay more. That fails if
+  the log before a backup is pruned, missing or damaged, or no earlier backup in its ancestry is intact,
+  and an old named restore point is often such a case. Today rule 6 wins, so that backup stays, with a
+  warning, and the prune still exits with 0. So does a damaged one, in case it can be repaired.
 
 ## Rules that must always hold
 1. A commit that was acknowledged is never lost, whenever the program is killed or the power fails.
@@ -24,6 +25,8 @@
     later work, even work committed while it runs.
 12. An undo is one whole commit or nothing, whenever it's killed, and rewrites no history.
 13. Applying a dry run's script straight away gives the same calendar as the undo.
+14. Without `--keep-backups`, a prune thins out no backups. The option removes nothing but backups, and
+    never changes the current calendar or its history.
 
 ## Other rules
 The owner has settled these:
@@ -54,6 +57,8 @@ The owner has settled these:
   the script. If that only has a backup, which nothing ties to this log, it refuses.
 - `undo` takes commits and ranges, in any order and with repeats. Anything else, even a restore point's
   name, exits with 2.
+- A range stays on one timeline, since the next begins with a restore. `undo` refuses one that doesn't,
+  and names the restore. A range on each side of that does the job, as in `undo 1:5..1:6 2:8..2:9`.
 - An undo starts from the calendar just before the earliest of its commits, and makes the changes of
   each later one that isn't undone, along the latest commit's ancestry. If one of those changes no
   longer fits, that hearing stays exactly as it is now. An earlier undo is later work like any other.
@@ -68,6 +73,9 @@ The owner has settled these:
   ancestry, or is 1:0 or a restore, and a range that runs backwards. It also refuses if the commit
   before the earliest can't be restored, or the log from there on has a gap, damage or records from the
   wrong branch, even where a later backup covers that.
+- Of the backups that a prune would otherwise keep, `--keep-backups N` keeps the oldest and the N newest,
+  in the order of `status`, and clears out the surplus between them. N is a whole number, at least 1,
+  and anything else exits with 2. Each backup that goes has a `removed` line, and counts as pruned.
 
 The rest:
 - A hearing's id, room and title are any text that isn't blank and has no control characters. So is
@@ -107,6 +115,9 @@ The rest:
   that would otherwise lose the calendar that it leaves.
 - Pruning leaves alone any file that the store didn't name. A commit that isn't retained may still
   be restorable.
+- For `--keep-backups`, a backup is surplus if its commit can be restored without it, from the backups
+  and the log that stay. A file that's damaged, missing or unreadable is no help with that, but such a
+  backup still counts as the oldest or one of the newest.
 - `rescue` reads every backup and segment that has a name the store would give it. It warns of each
   that's damaged, unreadable or holds another commit than its name says, and still exits with 0 if it
   has an answer. It takes no lock.
