@@ -69,6 +69,10 @@ that work no longer fits, as when a clerk has moved a hearing that the import ad
 exactly as it is now. You can give several commits, and ranges such as `1:5..1:9`. A range can't have a
 restore in it, so give one for each timeline. An undo is an ordinary commit, and can itself be undone.
 
+Two bad commits that moved one hearing have to be undone together, as in `undo 1:7 1:8`. If they're
+undone one at a time, the first undo counts as later work, and the second prints `nothing to undo`.
+Naming the first undo along with them puts it right: if `undo 1:8` made 1:9, run `undo 1:7 1:8 1:9`.
+
 Restore instead when:
 - you don't want the later work either, or can't tell which commits were bad;
 - the mistake was a restore, or the calendar that you want is on a branch that was left;
