@@ -78,7 +78,8 @@ data Logging {
 
 data Pruning {
   keep_commits: retention.Count = 1000,  // retain this many of each timeline's latest commits
-  keep_timelines: retention.Count = 3,   // do that for this many of the newest timelines
+  keep_timelines: retention.Count = 3,  // do that for this many of the newest timelines
+  keep_backups: retention.Count?,  // clear out surplus backups between the oldest and the N newest
 }
 
 data Undoing {
@@ -155,7 +156,7 @@ fn undo_commits(dir: Path, ranges: Ranges, options: Undoing) {
 
 fn prune_files(dir: Path, options: Pruning) {
   policy = retention.Policy { commits: options.keep_commits, timelines: options.keep_timelines }
-  removed = prune.run(dir, policy)
+  removed = prune.run(dir, policy, options.keep_backups)
   for path in removed { print("removed {path}\n") }
   acknowledge("pruned {removed.size.with_noun("file", "files")}")
 }

@@ -4,12 +4,14 @@ import ./files { FileId, Kind }
 import ./freshness
 import ./history { Stamp }
 import ./manifest { Manifest, Turn }
-import ./retention { Policy }
+import ./retention { Count, Policy }
+import ./segments { Segment }
 import ./snapshot
-import ./store
+import ./store { HeldFiles }
+import ./thinning
 
 // Returns the paths that it removed, relative to the store.
-pub fn run(dir: Path, policy: Policy) -> List<Text> {
+pub fn run(dir: Path, policy: Policy, keep_backups: Count?) -> List<Text> {
   // A crash can't leave a manifest that lists a file which pruning has removed.
   claim before io.remove(_, _) { Turn.save returned _ }
 
@@ -18,10 +20,16 @@ pub fn run(dir: Path, policy: Policy) -> List<Text> {
     any freshness.check(_, checked) returned _ { identical(checked, turn.state) }
   }
 
-  // It saves what `retention.pruned` keeps of the latest catalog, and spares every file in that.
+  // It saves what `retention.pruned` keeps of the latest catalog, thinned out only if that was
+  // asked for, and spares every file in that.
   claim before Turn.save(turn, next) {
     any retention.pruned(catalog, used, _) returned kept {
-      identical(catalog, turn.state.catalog) and used == policy and identical(next.catalog, kept)
+      identical(catalog, turn.state.catalog) and used == policy and match keep_backups {
+        none => identical(next.catalog, kept)
+        some(newest) => any thinning.thinned(from, count, _, _) returned thinner {
+          identical(from, kept) and count == newest and identical(next.catalog, thinner)
+        }
+      }
     }
   }
 
@@ -37,11 +45,22 @@ pub fn run(dir: Path, policy: Policy) -> List<Text> {
 
   held = store.hold_files(dir, alone: true)
   intact = held.catalog.backups.filter(backup => is_intact(dir, backup))
+  sound: List<Segment> = if keep_backups is none { [] } else { sound_segments(held, intact) }
 
   // Writers have to wait from here, or a segment that one was starting would look like a leftover.
   var turn = manifest.take_turn(dir), state = turn.state
   freshness.check(dir, turn.state)
   state.catalog = retention.pruned(state.catalog, policy, intact)
+  if keep_backups is some(newest) {
+    state.catalog = thinning.thinned(state.catalog, newest, intact, sound)
+    for backup in thinning.between(state.catalog.backups, newest) {
+      io.print_error(
+        "docket: warning: keeping the backup of {backup.id}, since that commit can't be restored "
+          + "from an earlier one"
+      )
+    }
+  }
+
   turn.save(state)
 
   var removed = List<Text>()
@@ -77,6 +96,18 @@ fn is_intact(dir: Path, backup: Stamp) -> Bool {
   }
 
   true
+}
+
+// The segments that can be read, and that a restore wouldn't take for the wrong branch: they agree
+// with these backups, and with each other, on every commit's digest. Writers may go on meanwhile,
+// since they never add to a segment that leads up to a listed backup.
+fn sound_segments(held: HeldFiles, intact: [Stamp]) -> List<Segment> {
+  var digests = Map.of(intact, backup => (backup.id, backup.digest))
+  held.catalog.segments.filter(segment => {
+    entries = segment.load(held.dir) catch _ { return false }
+    stamps = entries.map(entry => entry.record.parent) + [segment.last_stamp()]
+    stamps.all(stamp => digests.get_or_insert(stamp.id, stamp.digest) == stamp.digest)
+  })
 }
 
 fn listed_files(state: Manifest, kind: Kind) -> List<FileId> {

@@ -1,5 +1,8 @@
-import server/scenarios { run_command, write_file }
-import ./driver { add_each, damage, docket, listed, names_in, refusal, with_store }
+import system { FakeDisk }
+import server/scenarios { remove_file, run_command, write_file }
+import ./driver {
+  add_each, all_files, contents_of, damage, deny, docket, listed, names_in, refusal, with_store,
+}
 
 // Adds the hearings, with a backup after each.
 fn add_with_backups(ids: Str) {
@@ -87,4 +90,145 @@ test "a plain prune retains exactly the 3 newest timelines" with scenarios {
     expect docket("prune") == "removed log/1-00000001.segment\npruned 1 file\n"
     expect listed("list --at 2:2") == "b" and listed("list --at 3:2") == "c"
   })
+}
+
+// The commits whose backups `status` lists, as words.
+fn backed_up() -> Text {
+  docket("status").lines().filter_map(line => line.strip_prefix("backup of ")).join(" ")
+}
+
+fn keeping(commit: Str) -> Text {
+  "docket: warning: keeping the backup of {commit}, since that commit can't be restored "
+    + "from an earlier one\n"
+}
+
+test "a backup between the oldest and the newest is cleared out" with scenarios {
+  with_store(262_144, () => {
+    script = """
+      add CV-101 2027-03-01T09:30 4B 'Ames v. Birch'
+      add CR-207 2027-03-01T11:00 2A 'State v. Doe'
+      commit
+      move CV-101 2027-03-08T10:00 3A
+      commit
+      """
+    expect docket("apply", script) == "committed 1:1\ncommitted 1:2\n"
+    expect docket("backup") == "backed up commit 1:2\n"
+    expect docket("cancel CR-207") == "committed 1:3\n"
+    expect docket("backup") == "backed up commit 1:3\n"
+    expect docket("prune --keep-backups 1") == "removed backups/1-00000002.backup\npruned 1 file\n"
+    expect docket("status")
+      == "latest commit 1:3\ntimeline 1: the original, up to 1:3\nbackup of 1:0\nbackup of 1:3\n"
+    expect listed("list --at 1:2") == "CR-207 CV-101"
+  })
+}
+
+test "the number of backups has to be a whole number, at least 1" with scenarios {
+  with_store(() => {
+    add_with_backups("a b")
+    before = all_files()
+    outcome = run_command("db prune --keep-backups {each("0", "-1", "1.5", "two", "''", "")}")
+    expect outcome.exit_code == 2 and outcome.stdout == "" and all_files() == before
+    expect docket("prune --help").contains("--keep-backups N")
+  })
+}
+
+test "with no backups in between, the option makes no difference" with scenarios {
+  with_store(() => {
+    add_with_backups("a b")
+    expect docket("prune --keep-backups {each(2, 3, Int.max_value())}") == "pruned 0 files\n"
+  })
+}
+
+test "the oldest and the newest are among those that the other options keep" with scenarios {
+  with_store(() => {
+    add_with_backups("a b c d e f")
+    expect docket("prune --keep-commits 5 --keep-timelines 1 --keep-backups 2").lines() == [
+      "removed log/1-00000001.segment",
+      "removed log/1-00000002.segment",
+      "removed backups/1-00000000.backup",
+      "removed backups/1-00000001.backup",
+      "removed backups/1-00000003.backup",
+      "removed backups/1-00000004.backup",
+      "pruned 6 files",
+    ]
+    expect backed_up() == "1:2 1:5 1:6" and listed("list --at 1:4") == "a b c d"
+  })
+}
+
+test "a backup stays if the log before it is pruned, now or earlier" with scenarios {
+  with_store(() => {
+    add_with_backups("a")
+    _ = docket("mark monday")
+    add_with_backups("b c d e")
+    if each(true, false) { _ = docket("prune --keep-commits 3") }
+    outcome = run_command("db prune --keep-commits 3 --keep-backups 1")
+    expect outcome.exit_code == 0 and outcome.stderr == keeping("1:3")
+    expect backed_up() == "1:1 1:3 1:5"
+    expect listed("list --at monday") == "a" and listed("list --at 1:4") == "a b c d"
+  })
+}
+
+test "a backup stays if it covers a hole in the log" with scenarios {
+  with_store(() => {
+    add_with_backups("a b c d")
+    hole = "db/log/1-00000002.segment"
+    match each(0..4) {
+      0 => damage(hole)
+      1 => remove_file(hole)
+      2 => write_file(hole, contents_of("db/log/1-00000003.segment"))
+      else => deny(hole)
+    }
+
+    outcome = run_command("db prune --keep-backups 1")
+    expect outcome.exit_code == 0 and outcome.stderr == keeping("1:2")
+    expect backed_up() == "1:0 1:2 1:4" and listed("list --at 1:3") == "a b c"
+  })
+}
+
+test "a damaged backup stands in for no other, and goes if it's surplus itself" with scenarios {
+  with_store(() => {
+    add_with_backups("a b c d")
+    (number, left) = each((0, "1:0 1:1 1:4"), (2, "1:0 1:4"), (4, "1:0 1:4"))
+    damage("db/backups/1-0000000{number}.backup")
+    expect run_command("db prune --keep-backups 1").exit_code == 0 and backed_up() == left
+    expect listed("list --at 1:3") == "a b c"
+    expect run_command("db list --at 1:4").stdout == docket("list")
+  })
+}
+
+test "a damaged backup that nothing stands in for stays, so it can be repaired" with scenarios {
+  with_store(() => {
+    add_with_backups("a b")
+    remove_file("db/log/1-00000001.segment")
+    path = "db/backups/1-00000001.backup"
+    sound = contents_of(path)
+    damage(path)
+    expect run_command("db prune --keep-backups 1").stdout == "pruned 0 files\n"
+    write_file(path, sound)
+    expect listed("list --at 1:1") == "a"
+  })
+}
+
+test "a backup on another branch stands in for none" with scenarios {
+  with_store(() => {
+    add_each("a")
+    add_with_backups("b")
+    _ = docket("restore 1:1")
+    add_with_backups("c d e")
+    remove_file("db/backups/1-00000000.backup")
+    expect run_command("db prune --keep-backups 1").stderr.ends_with(keeping("2:3"))
+    expect backed_up() == "1:0 1:2 2:3 2:5" and listed("list --at 2:4") == "a c d"
+  })
+}
+
+test "a segment isn't relied on if it knows a commit by another digest"
+    with Fs, Disk, FileInfo, FileControl = FakeDisk.new() {
+  store.create("db", 1)
+  var writer = store.Writer.new("db")
+  for _ in 0..3 { _ = writer.commit([], none) }
+  held = store.hold_files("db")
+  log = held.catalog.segments
+  first = log[0].last_stamp()
+  expect sound_segments(held, [first]) == log
+  expect sound_segments(held, [Stamp { ..first, digest: first.digest ^ 1 }]) == [log[2]]
 }
