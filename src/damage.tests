@@ -1,7 +1,7 @@
 // Histories in which backups and segments are lost or damaged along the way.
 import random
 import server/scenarios { remove_file, run_command }
-import ./driver { addition, all_files, damage, docket, listed, names_in, with_store }
+import ./driver { addition, all_files, damage, docket, listed, names_in, pick_file, with_store }
 
 // A `pick` chooses among all the commits so far, or among the backups and segments.
 type Step =
@@ -44,11 +44,6 @@ fn Commit.check_rescue(self) {
 
 // Unlike `docket`, this allows warnings.
 fn succeed(arguments: Str) { expect run_command("db {arguments}").exit_code == 0 }
-
-fn pick_file(pick: u8) -> Text? {
-  paths = all_files().keys().filter(path => path.ends_with(".segment") or path.ends_with(".backup"))
-  if paths.is_empty() { none } else { paths.sorted()[Int(pick) % paths.size] }
-}
 
 // Damages the checkpoint, and returns whether the latest calendar can still be worked out. The
 // manifest has every change since the checkpoint, so any calendar from then on is enough.

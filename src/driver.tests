@@ -38,9 +38,20 @@ pub fn listed(command: Str = "list") -> Text {
   docket(command).lines().filter_map(line => line.split('\t').get(2)).join(" ")
 }
 
+// The commits whose backups `status` lists, as words.
+pub fn backed_up() -> Text {
+  docket("status").lines().filter_map(line => line.strip_prefix("backup of ")).join(" ")
+}
+
 pub fn all_files() -> Map<Text, List<u8>> { main_host().edit_disk((edit disk) => copy disk.files) }
 
 pub fn contents_of(path: Str) -> List<u8> { read_file_bytes(path) else panic("no file {path}") }
+
+// Chooses one of the backups and segments.
+pub fn pick_file(pick: u8) -> Text? {
+  paths = all_files().keys().filter(path => path.ends_with(".segment") or path.ends_with(".backup"))
+  if paths.is_empty() { none } else { paths.sorted()[Int(pick) % paths.size] }
+}
 
 pub fn damage(path: Str) {
   var contents = contents_of(path)

@@ -1,8 +1,7 @@
 import system { FakeDisk }
 import server/scenarios { remove_file, run_command, write_file }
-import ./driver {
-  add_each, all_files, contents_of, damage, deny, docket, listed, names_in, refusal, with_store,
-}
+import ./driver { add_each, all_files, backed_up, contents_of, damage, deny, docket, listed }
+import ./driver { names_in, refusal, with_store }
 
 // Adds the hearings, with a backup after each.
 fn add_with_backups(ids: Str) {
@@ -90,11 +89,6 @@ test "a plain prune retains exactly the 3 newest timelines" with scenarios {
     expect docket("prune") == "removed log/1-00000001.segment\npruned 1 file\n"
     expect listed("list --at 2:2") == "b" and listed("list --at 3:2") == "c"
   })
-}
-
-// The commits whose backups `status` lists, as words.
-fn backed_up() -> Text {
-  docket("status").lines().filter_map(line => line.strip_prefix("backup of ")).join(" ")
 }
 
 fn keeping(commit: Str) -> Text {

@@ -1,0 +1,136 @@
+// Compares a prune that thins out backups with the same prune without the option.
+import random
+import server/scenarios { remove_file, run_command, write_file }
+import ./driver { addition, all_files, backed_up, contents_of, damage, docket, pick_file }
+import ./driver { with_store }
+
+type Few = Int where 1 <= it <= 3
+type Window = Int where 1 <= it <= 12
+
+// A `pick` chooses among all the commits so far, or among the backups and segments.
+type Step =
+  | add(then_backs_up: Bool)
+  | restore(pick: u8)
+  | mark(pick: u8)
+  | lose(pick: u8)
+  | damage(pick: u8)
+  | prune(commits: Window, timelines: Few, backups: Few)
+
+type Steps = List<Step> where it.size <= 16
+
+// Unlike `docket`, this allows warnings.
+fn succeed(arguments: Str) -> Text {
+  outcome = run_command("db {arguments}")
+  expect outcome.exit_code == 0
+  outcome.stdout
+}
+
+fn listing_at(commit: Str) -> Text? {
+  outcome = run_command("db list --at {commit}")
+  if outcome.exit_code == 0 { outcome.stdout } else { none }
+}
+
+fn path_of(backup: Str) -> Text {
+  commit = CommitId.read(backup) else panic("not a commit")
+  "db/backups/{commit.timeline}-{commit.number.zero_pad(8)}.backup"
+}
+
+// Whether the commit can be restored with its own backup moved away.
+fn is_surplus(backup: Str) -> Bool {
+  path = path_of(backup)
+  if not all_files().has(path) { return listing_at(backup) is not none }
+
+  contents = contents_of(path)
+  remove_file(path)
+  listing = listing_at(backup)
+  write_file(path, contents)
+  listing is not none
+}
+
+// All that an administrator can see, apart from the backups.
+fn history_seen(commits: [Text]) -> List<Text?> {
+  status = docket("status").lines().filter(line => not line.starts_with("backup of "))
+  shown: List<Text?> = [status.join("\n"), docket("list"), run_command("db log").stdout]
+  shown + commits.map(commit => listing_at(commit))
+}
+
+fn data_files() -> Map<Text, List<u8>> {
+  var found = all_files()
+  found.retain((path, _) => not path.starts_with("db/manifest"))
+  found
+}
+
+fn check_prune(commits: [Text], options: Str, newest: Few) {
+  before = all_files()
+  _ = succeed("prune {options}")
+  (kept, seen) = (backed_up().words().map(word => "{word}"), history_seen(commits))
+  var expected = data_files(), staying = List<Text>()
+  for at, backup in kept {
+    if 0 < at < kept.size - newest and is_surplus(backup) {
+      _ = expected.swap_remove(path_of(backup))
+    } else {
+      staying.push(backup)
+    }
+  }
+
+  for path, contents in before { write_file(path, contents) }
+  gone = data_files().keys().filter(path => not expected.has(path))
+  lines = gone.map(path => "removed {path.trim_prefix("db/")}")
+  total = "pruned {gone.size.with_noun("file", "files")}"
+  printed = succeed("prune {options} --keep-backups {newest}")
+  expect printed.lines().sorted().join("\n") == (lines + [total]).sorted().join("\n")
+  expect data_files() == expected and backed_up() == staying.join(" ")
+  expect history_seen(commits) == seen
+}
+
+fn check_history(segment_bytes: Int, steps: [Step]) {
+  with_store(segment_bytes, () => {
+    var commits: List<Text> = ["1:0"]
+    for at, step in steps {
+      match step {
+        :add(then_backs_up) => {
+          _ = succeed(addition("h{at}"))
+          if then_backs_up { _ = succeed("backup") }
+        }
+        :restore(pick) | :mark(pick) => {
+          commit = commits[Int(pick) % commits.size]
+          command = if step is :mark(_) { "mark m{at}" } else { "restore" }
+          if listing_at(commit) is not none { _ = succeed("{command} {commit}") }
+        }
+        :lose(pick) | :damage(pick) => if pick_file(pick) is some(path) {
+          if step is :lose(_) { remove_file(path) } else { damage(path) }
+        }
+        :prune(window, timelines, newest) =>
+          check_prune(commits, "--keep-commits {window} --keep-timelines {timelines}", newest)
+      }
+
+      commits.push_unique(docket("status").words().get(2) else panic("no latest commit"))
+    }
+
+    check_prune(commits, "", 1)
+  })
+}
+
+test "just the surplus goes, and every commit stays in reach" (steps: Steps, is_small: Bool)
+    with scenarios {
+  set_time_limit(120s)
+  check_history(if is_small { 1 } else { 250 }, steps)
+}
+
+test "so it is in long histories" with scenarios {
+  set_time_limit(120s)
+  var rng = random.new(each(0..8))
+  steps = List.filled_by(40, _ => {
+    pick = u8(rng.below(256))
+    match rng.below(20) {
+      0..=10 => Step.add(rng.below(3) > 0)
+      11..=13 => :restore(pick)
+      14 | 15 => :mark(pick)
+      16 => :lose(pick)
+      17 => :damage(pick)
+      else => :prune(rng.below(12) + 1, rng.below(3) + 1, rng.below(3) + 1)
+    }
+  })
+
+  check_history(each(1, 250), steps)
+}
