@@ -188,6 +188,29 @@ test "pruning takes turns with whatever needs the files" with scenarios {
   with_prunable_store(() => check_concurrent(first, second, reads: reads))
 }
 
+test "an interrupted thinning loses no commit, and the next one finishes" with scenarios {
+  with_prunable_store(() => {
+    _ = simulate(() => run_command("db prune --keep-backups 1"))
+    power_loss()
+    expect listed("list --at 1:2") == "a b"
+    _ = docket("prune --keep-backups 1")
+    expect driver.names_in("db/backups") == "1-00000000.backup 1-00000003.backup"
+    expect docket("verify") == "no problems found\n"
+  })
+}
+
+// The commit moves what's retained past 1:2, and so takes away the log that could stand in for 1:3.
+test "thinning takes turns with a commit, a backup or a restore" with scenarios {
+  set_time_limit(300s)
+  other = "db {each("cancel a", "backup", "restore 1:2")}"
+  pruning = "db prune --keep-commits 3 --keep-backups 1"
+  reads: List<Text> = ["db status", "db list --at 1:2", "db list --at 1:3"]
+  with_prunable_store(() => {
+    _ = docket("backup")
+    check_concurrent(pruning, other, reads: reads)
+  })
+}
+
 test "a prune can't take files from under a reader" with scenarios {
   set_time_limit(120s)
   reader = "db {each("list --at 1:2", "log 1:3", "verify")}"

@@ -1,5 +1,5 @@
 import system { FakeDisk }
-import server/scenarios { remove_file, run_command, write_file }
+import server/scenarios { remove_file, run_command, set_disk_fault, start_command, write_file }
 import ./driver { add_each, all_files, backed_up, contents_of, damage, deny, docket, listed }
 import ./driver { names_in, refusal, with_store }
 
@@ -225,4 +225,35 @@ test "a segment isn't relied on if it knows a commit by another digest"
   first = log[0].last_stamp()
   expect sound_segments(held, [first]) == log
   expect sound_segments(held, [Stamp { ..first, digest: first.digest ^ 1 }]) == [log[2]]
+}
+
+test "oldest and newest go by the order of status, not of the commits" with scenarios {
+  with_store(each(1, 100_000), () => {
+    add_each("a")
+    set_disk_fault(:slow(1h))
+    copying = start_command("db backup")
+    expect copying.wait_for_exit(1s) is none
+    set_disk_fault(:ok)  // The backup is still in its slow sync.
+
+    add_with_backups("b c")
+    expect copying.wait_for_exit(2h) == 0 and backed_up() == "1:0 1:2 1:3 1:1"
+    expect docket("prune --keep-backups 1").ends_with("pruned 2 files\n")
+    expect backed_up() == "1:0 1:1"
+    add_each("d")
+    expect listed("list --at 1:4") == "a b c d"
+  })
+}
+
+test "commits go on while it reads the log, and the surplus still goes" with scenarios {
+  with_store(100_000, () => {
+    add_with_backups("a b")
+    add_each("c")
+    set_disk_fault(:stalled("db/log/1-00000001.segment"))
+    pruning = start_command("db prune --keep-backups 1")
+    expect pruning.wait_for_exit(1s) is none
+    add_each("d")
+    set_disk_fault(:ok)
+    expect pruning.wait_for_exit(1m) == 0 and backed_up() == "1:0 1:2"
+    expect listed("list --at 1:1") == "a" and listed("list --at 1:4") == "a b c d"
+  })
 }

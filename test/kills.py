@@ -57,7 +57,8 @@ room = "first"
 for turn in range(100):
     rooms = [f"{turn}.{n}" for n in range(50)]
     write_moves(rooms)
-    running = [start("apply", "moves"), start("backup"), start("prune", "--keep-commits", "60")]
+    thinning = ["--keep-backups", "1"] if turn % 2 else []
+    running = [start("apply", "moves"), start("backup"), start("prune", "--keep-commits", "60", *thinning)]
     acknowledged = [line.split()[1] for line in kill_soon(running)[0]]
 
     # The calendar is at the last acknowledged commit, or the one that was under way.

@@ -54,3 +54,15 @@ docket undo 2:503 > undone
 "$PROGRAM" new list > expected
 docket list | cmp - expected
 "$PROGRAM" twin list | cmp - expected
+
+# Thinning out the backups leaves every commit in reach.
+for day in 1 2 3 4; do
+  docket move CV-0 "2027-06-0${day}T10:00"
+  docket backup
+done
+docket list --at 2:1706 > expected
+docket prune --keep-commits 3000 --keep-backups 1
+[ "$(docket status | grep -c '^backup of ')" -eq 2 ]
+[ "$(ls court/backups | wc -l)" -eq 2 ]
+docket list --at 2:1706 | cmp - expected
+docket verify
