@@ -43,6 +43,12 @@ pub fn run(dir: Path, policy: Policy, keep_backups: Count?) -> List<Text> {
     every backup in intact { was_read(backup) }
   }
 
+  // Nor does it thin out backups on the strength of a file that it hasn't just read.
+  claim before thinning.thinned(_, _, intact, sound) {
+    (every backup in intact { was_read(backup) })
+      and every segment in sound { segment_was_read(segment) }
+  }
+
   held = store.hold_files(dir, alone: true)
   intact = held.catalog.backups.filter(backup => is_intact(dir, backup))
   sound: List<Segment> = if keep_backups is none { [] } else { sound_segments(held, intact) }
@@ -87,6 +93,10 @@ spec fn was_read(backup: Stamp) -> Bool {
   any snapshot.load(_, kind, stamp) returned _ { kind is :backup and stamp == backup }
 }
 
+spec fn segment_was_read(segment: Segment) -> Bool {
+  any Segment.load(loaded, _) returned _ { loaded == segment }
+}
+
 fn is_intact(dir: Path, backup: Stamp) -> Bool {
   claim if result { was_read(backup) }
 
@@ -102,6 +112,8 @@ fn is_intact(dir: Path, backup: Stamp) -> Bool {
 // with these backups, and with each other, on every commit's digest. Writers may go on meanwhile,
 // since they never add to a segment that leads up to a listed backup.
 fn sound_segments(held: HeldFiles, intact: [Stamp]) -> List<Segment> {
+  claim every segment in result { segment_was_read(segment) }
+
   var digests = Map.of(intact, backup => (backup.id, backup.digest))
   held.catalog.segments.filter(segment => {
     entries = segment.load(held.dir) catch _ { return false }

@@ -3,7 +3,23 @@ import ./catalog { Catalog }
 import ./history { CommitId, Number, Stamp }
 import ./retention { Count }
 import ./segments { Segment }
-import ./timelines { Timelines }
+import ./timelines { Timelines, ancestry_is_a_line }
+
+// Whether the log has each commit after number `base` in the ancestry of `target`.
+spec fn is_logged(tree: Timelines, log: [Segment], base: Int, target: CommitId) -> Bool {
+  every commit: CommitId {
+    if commit.number > base and tree.leads_to(target, commit) {
+      any segment in log { segment.holds(commit) }
+    }
+  }
+}
+
+// Whether one of these backups is in the ancestry of `target`, with all of the log from there on.
+spec fn is_in_reach(tree: Timelines, bases: [Stamp], log: [Segment], target: CommitId) -> Bool {
+  any base in bases {
+    tree.leads_to(target, base.id) and is_logged(tree, log, base.id.number, target)
+  }
+}
 
 // The backups between the oldest and the `newest` newest.
 pub fn between(backups: [Stamp], newest: Count) -> [Stamp] {
@@ -13,12 +29,51 @@ pub fn between(backups: [Stamp], newest: Count) -> [Stamp] {
 // Returns the catalog without the surplus among those backups. `intact` and `sound` list the
 // backups and the segments that a restore can rely on.
 pub fn thinned(catalog: Catalog, newest: Count, intact: [Stamp], sound: [Segment]) -> Catalog {
+  claim identical(result, Catalog { ..catalog, backups: result.backups })
+  claim every backup in result.backups { catalog.backups.has(backup) }
+
+  // Only a backup that's listed between the oldest and the newest ones can go.
+  claim every backup in catalog.backups {
+    result.backups.has(backup)
+      or any at in 1..catalog.backups.size - newest { catalog.backups[at] == backup }
+  }
+
+  // No commit goes out of reach, and even a damaged backup only goes if its commit is in reach.
+  claim every target: CommitId {
+    usable = catalog.segments.filter(segment => sound.has(segment))
+    before = catalog.backups.filter(backup => intact.has(backup))
+    after = result.backups.filter(backup => intact.has(backup))
+    has_lost_backup = any backup in catalog.backups {
+      backup.id == target and not result.backups.has(backup)
+    }
+
+    if has_lost_backup or is_in_reach(catalog.timelines, before, usable, target) {
+      is_in_reach(catalog.timelines, after, usable, target)
+    }
+  }
+
   tree = catalog.timelines
   log = catalog.segments.filter(segment => sound.has(segment))
   var backups = copy catalog.backups, bases = backups.filter(backup => intact.has(backup))
+  spec at_first = bases
   for backup in between(catalog.backups, newest) {
+    invariant every base in bases { backups.has(base) and intact.has(base) }
+    invariant every listed in catalog.backups {
+      backups.has(listed) or is_in_reach(tree, bases, log, listed.id)
+    }
+
+    invariant every target: CommitId {
+      if is_in_reach(tree, at_first, log, target) { is_in_reach(tree, bases, log, target) }
+    }
+
     others = bases.filter(base => base != backup)
     if can_restore(tree, others, log, backup.id) {
+      prove every target: CommitId {
+        if is_in_reach(tree, bases, log, target) { is_in_reach(tree, others, log, target) }
+      } by {
+        reach_carries_on(tree, others, log, backup.id, target)
+      }
+
       backups.retain(other => other != backup)
       bases = others
     }
@@ -27,8 +82,31 @@ pub fn thinned(catalog: Catalog, newest: Count, intact: [Stamp], sound: [Segment
   Catalog { ..copy catalog, backups }
 }
 
+// Whatever the log leads to from a commit that's in reach is in reach too.
+proof fn reach_carries_on(
+  tree: Timelines,
+  bases: [Stamp],
+  log: [Segment],
+  middle: CommitId,
+  target: CommitId,
+) {
+  require is_in_reach(tree, bases, log, middle)
+  claim if tree.leads_to(target, middle) and is_logged(tree, log, middle.number, target) {
+    is_in_reach(tree, bases, log, target)
+  }
+
+  prove every earlier: CommitId {
+    if tree.leads_to(target, middle) and earlier.number <= middle.number {
+      tree.leads_to(target, earlier) == tree.leads_to(middle, earlier)
+    }
+  } by {
+    ancestry_is_a_line(tree, target, middle, earlier)
+  }
+}
+
 fn can_restore(tree: Timelines, bases: [Stamp], log: [Segment], target: CommitId) -> Bool {
   require tree.has(target)
+  claim if result { is_in_reach(tree, bases, log, target) }
 
   start = unbroken_since(tree, log, target)
   bases.any(base => base.id.number >= start and tree.is_ancestor(base.id, target))
@@ -37,11 +115,23 @@ fn can_restore(tree: Timelines, bases: [Stamp], log: [Segment], target: CommitId
 // Returns the number of the earliest commit from which the log leads to `target` without a gap.
 fn unbroken_since(tree: Timelines, log: [Segment], target: CommitId) -> Int {
   require tree.has(target)
+  claim is_logged(tree, log, result, target)
 
   var start: Int = target.number
   for segment in reverse log {
-    commit = CommitId { ..segment.first, number: Number.of(start) else break }
-    if segment.holds(commit) and tree.is_ancestor(commit, target) {
+    invariant is_logged(tree, log, start, target)
+
+    last = CommitId { ..segment.first, number: Number.of(start) else break }
+    if segment.holds(last) and tree.is_ancestor(last, target) and tree.has(segment.first) {
+      prove every commit: CommitId {
+        if segment.first.number <= commit.number <= start and tree.leads_to(target, commit) {
+          segment.holds(commit)
+        }
+      } by {
+        ancestry_is_a_line(tree, target, last, commit)
+        timelines.stays_on_timeline(tree, last, commit)
+      }
+
       start = segment.first.number - 1
     }
   }
