@@ -94,14 +94,6 @@ proof fn reach_carries_on(
   claim if tree.leads_to(target, middle) and is_logged(tree, log, middle.number, target) {
     is_in_reach(tree, bases, log, target)
   }
-
-  prove every earlier: CommitId {
-    if tree.leads_to(target, middle) and earlier.number <= middle.number {
-      tree.leads_to(target, earlier) == tree.leads_to(middle, earlier)
-    }
-  } by {
-    ancestry_is_a_line(tree, target, middle, earlier)
-  }
 }
 
 fn can_restore(tree: Timelines, bases: [Stamp], log: [Segment], target: CommitId) -> Bool {
@@ -119,8 +111,6 @@ fn unbroken_since(tree: Timelines, log: [Segment], target: CommitId) -> Int {
 
   var start: Int = target.number
   for segment in reverse log {
-    invariant is_logged(tree, log, start, target)
-
     last = CommitId { ..segment.first, number: Number.of(start) else break }
     if segment.holds(last) and tree.is_ancestor(last, target) and tree.has(segment.first) {
       prove every commit: CommitId {
