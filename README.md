@@ -31,7 +31,8 @@ docket court verify
 A commit is named TIMELINE:NUMBER, and a name from `mark` works wherever a commit does, except in
 `undo` and `rescue`. It's acknowledged when `committed …` is printed. `prune` retains the named commits,
 and the last 1,000 commits that lead to the end of each of the 3 newest timelines, unless you pass
-`--keep-commits` or `--keep-timelines`. `docket --help` lists every command.
+`--keep-commits` or `--keep-timelines`. `--keep-backups` thins out the backups among them.
+`docket --help` lists every command.
 
 | Exit code | Meaning |
 |-|-|
@@ -85,6 +86,28 @@ undone it: by default a prune retains only the last 1,000 commits.
 With a million hearings, undoing a commit of 5,000 changes that 1,200 others have followed takes about
 1.1 s and 400 MB, where a restore takes 0.75 s. Undoing a change to every one takes about 2.7 s and
 600 MB. Others can commit while it reads the history, and wait only while it catches up and commits.
+
+## Thinning out backups
+
+A prune that retains many commits also keeps every backup taken along the way. With `--keep-backups N`,
+the oldest of those and the N newest stay, in the order that `status` lists them, and the surplus
+between them goes. N is at least 1. The option works alone or with the other two.
+
+```sh
+docket court prune --keep-commits 3000 --keep-backups 2
+```
+
+It removes nothing but backups, and every commit that could be restored without the option still can.
+A restore of an older commit starts from an earlier backup, so it takes longer and depends on more of
+the log. Later prunes keep that log for as long as they retain the commit.
+
+So a backup is only surplus if its commit can be restored from an earlier one. It stays, with a warning,
+if the log before it is pruned, missing or damaged, or no earlier backup in its ancestry is intact. An
+old restore point or another timeline can therefore leave you with more than N + 1.
+
+To find that out, the prune reads the whole log, while others go on committing. With 50,000 hearings,
+3,000 commits and 31 backups, it takes about 0.3 s in all. With a million hearings, the option adds
+about 0.2 s.
 
 ## The files
 
@@ -179,9 +202,14 @@ write files. That those bytes read back as they were written, or survive a crash
   forks from the commit that was asked for, and saves nothing until the rebuild has succeeded. That
   it succeeds whenever the files are sound is only tested.
 - The list that pruning keeps has, for every retained commit, the newest intact backup in its
-  ancestry and each segment from there to the commit. Pruning saves that list, removes no file that's
-  on it, and counts a backup as intact only if it has just read it. That it finds every intact backup
-  and removes what's left over, and its defaults of 1,000 commits and 3 timelines, are only tested.
+  ancestry and each segment from there to the commit. Without `--keep-backups`, pruning saves just that
+  list. It removes no file that's on the list it saved, and counts a backup as intact only if it has
+  just read it. That it finds every intact backup and removes what's left over, and its defaults of
+  1,000 commits and 3 timelines, are only tested.
+- `--keep-backups` takes nothing off that list but backups between the oldest and the N newest. Among
+  the files that the prune has just read and found sound, a commit that had a backup in its ancestry and
+  all of the log from there still has. So does the commit of each backup that goes. Finding every sound
+  file, checking that their digests agree, and that all of the surplus goes, are only tested.
 - A commit, a backup or a restore writes and syncs its record or its copy before it saves the
   manifest, and pruning saves the manifest before it removes a file.
 - The manifest that's loaded for a command has passed the check for being out of date. Before pruning
@@ -232,6 +260,9 @@ write files. That those bytes read back as they were written, or survive a crash
 - Gaps, damage and wrong-branch records are refused and explained, with every file left as it was.
 - In generated histories that lose and damage files, no command puts a further commit out of reach,
   apart from those that a prune doesn't retain.
+- In generated histories, with or without damage, `--keep-backups` removes exactly those backups in
+  between whose commits can be restored without them, and leaves the same calendar at every commit as
+  the same prune without it.
 - One bad segment hides only its own commits from `log`, and stops no commit. If it's the latest, the
   next commit warns exactly when it can't be restored. The exception is one from another store that
   shows a commit the manifest doesn't know, which stops every command until it's moved away.
