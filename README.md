@@ -180,55 +180,70 @@ about 2 s and 400 MB, plus half a second for each backup.
 ## What's proved
 
 The proofs are about what one command computes, and what it passes to the functions that read and
-write files. That those bytes read back as they were written, or survive a crash, is only tested.
+write files. These are only tested, for every rule below:
+- Files read back as they were written, and survive a crash.
+- The command line and scripts are read correctly, and answers are printed correctly.
+- A command does its job whenever the files are sound, and doesn't just refuse or do nothing.
 
-- An add, move or cancel does what it says and touches no other hearing. It's refused only if the
-  hearing is already there (add) or isn't (move, cancel).
-- A transaction is all of its changes, in order, and nothing else. It's refused exactly when one of
-  them doesn't fit what the earlier ones left.
+The proofs also know the commit that you ask for only by its name, such as 1:3. But a commit that's
+killed before it's acknowledged can leave its name to the next one. It isn't proved that a restore or
+`rescue` tells those two apart, and REVIEWS.md has cases in which they don't.
+
+Commits:
+- An add, move or cancel does what it says and touches no other hearing. It fits the calendar unless
+  the hearing is already there (add) or isn't (move, cancel).
+- A transaction is all of its changes, in order, and nothing else. It fits exactly when each change
+  fits what the earlier ones left, and is otherwise refused.
 - A commit puts the whole transaction in the log, and in the manifest or a new checkpoint, before it's
-  acknowledged. The current calendar is read as the checkpoint with the manifest's changes made.
-  Parsing a script, and the calendar that `apply` keeps between transactions, are only tested.
-- In the tree of timelines, a new commit takes an unused name and the right parent.
-- No command but `init` saves a manifest that drops a commit from the tree it read, or changes a
-  commit's parent. Unless it adds a commit, it keeps the same checkpoint and changes. That it read the
-  right copy, and that commands other than `prune` keep the lists of segments, backups and restore
-  points, are only tested.
-- Making the manifest's changes on a calendar that has had some of them already gives the same
-  calendar as making each once. A restore uses that to rescue a calendar whose checkpoint is lost.
-  Choosing the calendar to start from is only tested.
-- A rebuilt calendar is a backup from the target's ancestry, with the record of each later commit in
-  that ancestry applied once, oldest first. A restore saves that very calendar, on a new timeline that
-  forks from the commit that was asked for, and saves nothing until the rebuild has succeeded. That
-  it succeeds whenever the files are sound is only tested.
-- The list that pruning keeps has, for every retained commit, the newest intact backup in its
-  ancestry and each segment from there to the commit. Without `--keep-backups`, pruning saves just that
-  list. It removes no file that's on the list it saved, and counts a backup as intact only if it has
-  just read it. That it finds every intact backup and removes what's left over, and its defaults of
-  1,000 commits and 3 timelines, are only tested.
-- `--keep-backups` takes nothing off that list but backups between the oldest and the N newest. Among
-  the files that the prune has just read and found sound, a commit that had a backup in its ancestry and
-  all of the log from there still has. So does the commit of each backup that goes. Finding every sound
-  file, checking that their digests agree, and that all of the surplus goes, are only tested.
-- A commit, a backup or a restore writes and syncs its record or its copy before it saves the
-  manifest, and pruning saves the manifest before it removes a file.
-- The manifest that's loaded for a command has passed the check for being out of date. Before pruning
-  saves anything, it has also passed the form of the check that skips no unreadable file. What the
-  check finds is only tested.
-- A rescued calendar is a backup that was read, with an unbroken chain of records that were read applied
-  in order, ending at a commit of the name that was asked for. No other commit among the backups and
-  records that were found has that name. Finding them, succeeding whenever there's a chain, and printing
-  the script are only tested.
-- An undo accepts exactly the ranges that run forward in the latest commit's ancestry, as it found that,
-  and have neither 1:0 nor a restore. It selects just their commits, and the one before the earliest as
-  its start. Starting again after a restore is only tested.
-- Given the starting calendar and the undone and later changes, an undo's transaction fits the current
-  calendar, and mentions only hearings that an undone change named. Each of those ends up as the later
-  changes alone would leave it, or stays as it is if one of them doesn't fit. If a hearing's last later
-  change shows on the calendar, it still does afterward. Reading those changes from the log, the order
-  and form of the transaction's lines, and the `check` lines are only tested.
-- An undo writes nothing but that transaction, in at most one commit, and only after catching up with
-  the latest commit in the same writer's turn. A dry run makes no commit.
+  acknowledged. The current calendar is read as the checkpoint with the manifest's changes made. The
+  calendar that `apply` keeps between transactions is only tested.
+- A new commit takes a name that the history doesn't have, and the right parent.
+
+The manifest:
+- No command but `init` drops a commit from the history that it read, or changes a commit's parent.
+  One that adds no commit keeps the same checkpoint and latest changes. That it read the right copy of
+  the manifest is only tested. So is keeping the lists of segments, backups and restore points up to
+  date, except by `prune`.
+- A commit, a backup or a restore has its record or its copy on the disk before it saves the manifest.
+  A prune saves the manifest before it removes a file.
+- A command only uses a manifest that has passed the check for being out of date. For a prune, that
+  check can't skip an unreadable file. What the check finds is only tested.
+
+Restoring and rescuing:
+- A restore starts from a backup that's named for the chosen commit or one of its ancestors, and applies
+  each commit from there to the chosen one, once and in order. It saves nothing until that has
+  succeeded, and then saves that very calendar, on a new timeline that forks from the chosen commit.
+  That the backup holds the right calendar for its name is only tested.
+- If the checkpoint is lost, a restore may work out the latest calendar by making the manifest's changes
+  on one that has had some of them already. That gives the same calendar as making each once. Choosing
+  the calendar to start from is only tested.
+- `rescue` starts from a backup, and applies an unbroken chain of records in order, up to a commit of
+  the name that you gave. No other backup or record that it found is of a different commit with that
+  name. Finding them, and the list of each timeline's highest commit, are only tested.
+
+Pruning:
+- For every retained commit, a prune keeps the newest intact backup in its ancestry and the log from
+  there, unless `--keep-backups` thins that backup out. It removes no file that the manifest still
+  lists, and counts a backup as intact only if it has just read it. That it finds every intact backup
+  and removes what's left over, and its defaults of 1,000 commits and 3 timelines, are only tested.
+- `--keep-backups` removes nothing more than backups between the oldest and the N newest. Call a commit
+  "in reach" if it has a backup in its ancestry and all of the log from there, in files that the prune
+  has just read and found sound. Every commit that's in reach without the option stays so, and a backup
+  goes only if its commit is in reach afterward. Finding every sound file, checking that they belong to
+  one history, and that all of the surplus goes, are only tested.
+
+Undoing:
+- A range passes an undo's check exactly when it runs forward in the latest commit's ancestry, and has
+  neither 1:0 nor a restore. The check selects just the commits in the ranges, and the one before the
+  earliest as the start. That the undo then reads that calendar and the right changes from the log, and
+  starts again if a restore lands meanwhile, is only tested.
+- Given that calendar and those changes, an undo's transaction fits the current calendar, and mentions
+  only hearings that an undone commit named. Each of those ends up as the later work alone would leave
+  it, or stays as it is if some of that work doesn't fit. If the last piece of later work on a hearing
+  shows on the calendar, it still does afterward. The order and form of the transaction's lines, and
+  the `check` lines, are only tested.
+- An undo writes nothing but that transaction, in at most one commit. Just before that, while other
+  writers wait, it checks that it has read as far as the latest commit. A dry run makes no commit.
 
 ## What the compiler checks
 
