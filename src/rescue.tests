@@ -162,3 +162,23 @@ test "another store's record isn't replayed, and hides no earlier commit" with s
     expect outcome.stderr.contains("log/1-00000003.segment follows another 1:2")
   })
 }
+
+fn two_histories(timeline: Int, tips: Str) -> Text {
+  "docket: warning: the files show more than one history for timeline {timeline}, with the highest "
+    + "commits {tips}. Check each, since a killed command can leave one that was never acknowledged\n"
+}
+
+test "a killed restore doesn't hide the timeline that took its number" with scenarios {
+  with_store(262_144, () => {
+    add_each("a bad x y")
+    driver.without_saving_manifest(() => { _ = docket("restore 1:3") })
+    expect docket("restore 1:1").starts_with("restored 1:1 as commit 2:2")
+    add_each("b")
+    _ = docket("backup")
+    for name in ["manifest", "manifest.spare"] { remove_file("db/{name}") }
+
+    expect rescue()
+      == CommandResult { stdout: "1:4\n2:3\n2:4\n", stderr: two_histories(2, "2:3 and 2:4") }
+    expect docket("rescue 2:3") == script_for("2:3", "a b")
+  })
+}
