@@ -6,6 +6,10 @@
   the log before a backup is pruned, missing or damaged, or no earlier backup in its ancestry is intact,
   and an old named restore point is often such a case. Today rule 6 wins, so that backup stays, with a
   warning, and the prune still exits with 0. So does a damaged one, in case it can be repaired.
+- **Does a killed commit hide the one that it was made on, from `rescue`'s list?** If 1:5 is killed
+  once its record is written, the backups and the log are just as if it had been acknowledged. Today
+  the list has 1:5, and not the latest commit, 1:4, which `rescue 1:4` still prints. Rule 15 is taken
+  to allow that, since the only other way is to list every highest commit's parent too.
 
 ## Rules that must always hold
 1. A commit that was acknowledged is never lost, whenever the program is killed or the power fails.
@@ -27,6 +31,8 @@
 13. Applying a dry run's script straight away gives the same calendar as the undo.
 14. Without `--keep-backups`, a prune thins out no backups. The option removes nothing but backups, and
     never changes the current calendar or its history.
+15. What a killed or failed command leaves behind never hides, from `rescue`'s list, a latest commit
+    whose files are sound.
 
 ## Other rules
 The owner has settled these:
@@ -55,6 +61,8 @@ The owner has settled these:
 - `rescue` may find a second commit of the same name only as the parent of a record, which may be a
   stray from another store. If the commit that it found has a record of its own, it warns and prints
   the script. If that only has a backup, which nothing ties to this log, it refuses.
+- If the files show more than one history for a timeline, `rescue` lists the highest commit of each,
+  warns, and exits with 0.
 - `undo` takes commits and ranges, in any order and with repeats. Anything else, even a restore point's
   name, exits with 2.
 - A range stays on one timeline, since the next begins with a restore. `undo` refuses one that doesn't,
@@ -121,6 +129,8 @@ The rest:
 - `rescue` reads every backup and segment that has a name the store would give it. It warns of each
   that's damaged, unreadable or holds another commit than its name says, and still exits with 0 if it
   has an answer. It takes no lock.
+- `rescue`'s list is in order of timeline and then number. A gap in the log doesn't show a second
+  history. Two different commits of one name do, and so does a commit from before its timeline's restore.
 - If a restore lands while an undo is reading the history, the undo starts again on the new timeline.
 - An undo needs the current calendar, as any commit does. If the checkpoint is damaged, it refuses and
   says which commit to restore first, and so does a dry run.

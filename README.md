@@ -161,6 +161,10 @@ docket new-court init
 docket new-court apply rescued.txt          # committed 1:1
 ```
 
+If the files show more than one history for a timeline, the list has the highest commit of each, with a
+warning, and the exit code is still 0. A killed commit or restore can leave such a history. No file says
+which one was acknowledged, and it needn't be the higher, so read the script of each.
+
 It warns of each damaged file, and counts a segment's records up to the first bad one. It prints no
 script if no unbroken chain of records leads from a sound backup to the commit, or if two different
 commits bear its name, as they can when one was killed before it was acknowledged.
@@ -175,7 +179,9 @@ about 2 s and 400 MB, plus half a second for each backup.
 - A clone's manifest at the very same commit can't be told from this store's. NOTES.md says when one at
   another commit can be missed too.
 - `rescue` may offer a commit that was never acknowledged, and carries over no history or restore
-  points.
+  points. If a killed commit lies directly on top of the latest one, it's listed in that one's place.
+- `rescue` can't tell which of a timeline's histories is the real one, so it lists the highest commit of
+  each, and warns. A name is listed once, and has no script while two different commits bear it.
 
 ## What's proved
 
@@ -219,7 +225,7 @@ Restoring and rescuing:
   the calendar to start from is only tested.
 - `rescue` starts from a backup, and applies an unbroken chain of records in order, up to a commit of
   the name that you gave. No other backup or record that it found is of a different commit with that
-  name. Finding them, and the list of each timeline's highest commit, are only tested.
+  name. Finding them, and the list of each history's highest commit, are only tested.
 
 Pruning:
 - For every retained commit, a prune keeps the newest intact backup in its ancestry and the log from
@@ -287,6 +293,9 @@ Undoing:
   records or a failing disk doesn't get later history destroyed, and crashes alone cause no such refusal.
 - In generated histories, with or without damage, `rescue` gives each commit's own calendar or refuses,
   and it reaches every commit that a restore does. Its script reads back as the same calendar.
+- In generated histories with killed commits, restores and backups, and with lost files, `rescue` lists
+  the latest commit if it has a file, or a killed one on top of it. With no file lost, it lists exactly
+  the end of each history.
 - A copy of the manifest from another store, or from a clone that's at another commit, never replaces
   the store's own while that one is intact.
 - Commits go on during a backup or a rebuild. Every command that changes a store is raced with a

@@ -1,7 +1,7 @@
 // Gets a calendar out of the backups and the log alone, when no manifest can be trusted.
 import io
 import ./files { Fault, FileId, Kind }
-import ./history { CommitId, Stamp, TimelineId }
+import ./history { CommitId, Number, Stamp }
 import ./rebuild { Rebuilt }
 import ./segments { Entry }
 import ./snapshot
@@ -53,17 +53,72 @@ pub NothingFound is Shown {
   fn text(self) -> Text { "there's no sound backup or log record in {@dir}" }
 }
 
-// The highest commit of each timeline that has a sound backup or record, lowest timeline first.
+// The highest commit of each history that has a sound backup or record, in order of timeline and
+// number. A killed command can leave a timeline with a second history, and no file says which of
+// them was acknowledged.
 pub fn tips(dir: Path) -> List<CommitId> {
   found = survey(dir)
-  var highest = Map<TimelineId, CommitId>()
-  for stamp in found.commits() {
-    edit tip = highest.get_or_insert(stamp.id.timeline, stamp.id)
-    tip.number = max(tip.number, stamp.id.number)
+  var listed = List<CommitId>()
+  for timeline, ends in found.ends().group_by(end => end.id.timeline) {
+    var highest = found.highest_of_each_history(ends)
+    has_several = highest.size > 1
+    highest.dedup()
+    if has_several {
+      names = highest.map(tip => "{tip}").join(" and ")
+      warn(
+        "the files show more than one history for timeline {timeline}, with the highest commits "
+          + "{names}. Check each, since a killed command can leave one that was never acknowledged"
+      )
+    }
+
+    listed.append(highest)
   }
 
-  if highest.is_empty() { fail NothingFound { dir: dir.display() } }
-  highest.values().sorted_by(tip => tip.timeline)
+  if listed.is_empty() { fail NothingFound { dir: dir.display() } }
+  listed
+}
+
+// The commits that no record of their own timeline follows, in order of timeline and number.
+fn Survey.ends(self) -> List<Stamp> {
+  var followed = Set<Stamp>()
+  for commit, link in @records {
+    if link.parent.id.timeline == commit.id.timeline { followed.add(link.parent) }
+  }
+
+  unfollowed = Set.of(@commits().filter(commit => not followed.has(commit)))
+  unfollowed.keys().sorted_by(end => (end.id.timeline, end.id.number))
+}
+
+// A history whose commits are known from number `known_from` up to `tip`.
+data History { tip: CommitId, known_from: Number }
+
+// Takes one timeline's ends, and returns those that head a history. Both are lowest first. A gap in
+// the log makes an end too, so one that's below all that's known of a history counts as part of it.
+fn Survey.highest_of_each_history(self, ends: [Stamp]) -> List<CommitId> {
+  var histories = List<History>()
+  for _, end in reverse ends {
+    known_from = @known_from(end)
+    if edit histories.first_where(later => end.id.number < later.known_from) is some(later) {
+      later.known_from = known_from
+    } else {
+      histories.push(History { tip: end.id, known_from })
+    }
+  }
+
+  histories.map(found => found.tip).reversed()
+}
+
+// The number of the earliest commit that the records trace this one back to. It's 0 if they reach
+// the restore that started its timeline, since no commit of that timeline can come before that.
+fn Survey.known_from(self, end: Stamp) -> Number {
+  var at = end
+  while @records.get(at) is some(link) {
+    parent = link.parent.id
+    if parent.timeline != at.id.timeline or parent.number >= at.id.number { return 0 }
+    at = link.parent
+  }
+
+  at.id.number
 }
 
 pub data Refusal { target: CommitId, fault: Fault }

@@ -182,3 +182,45 @@ test "a killed restore doesn't hide the timeline that took its number" with scen
     expect docket("rescue 2:3") == script_for("2:3", "a b")
   })
 }
+
+test "both histories are listed, whichever is higher and whatever gaps they have" with scenarios {
+  with_store(() => {
+    add_each("a b c")
+    (killed, real, tips) = each(("1:3", "1:0", "2:2 and 2:4"), ("1:0", "1:2", "2:1 and 2:4"))
+    driver.without_saving_manifest(() => { _ = docket("restore {killed}") })
+    _ = docket("restore {real}")
+    add_each("d")
+    _ = docket("backup")
+    if each(false, true) {
+      remove_file(
+        if real == "1:0" { "db/log/2-00000001.segment" } else { "db/log/2-00000004.segment" }
+      )
+    }
+
+    listed = "1:3\n{tips.replace(" and ", "\n")}\n"
+    expect rescue() == CommandResult { stdout: listed, stderr: two_histories(2, tips) }
+  })
+}
+
+test "two histories that end at one name are listed once, with the warning" with scenarios {
+  with_store(100_000, () => {
+    add_each("a")
+    driver.without_saving_manifest(() => add_each("killed"))
+    _ = docket("backup")
+    add_each("b")
+    expect rescue() == CommandResult { stdout: "1:2\n", stderr: two_histories(1, "1:2") }
+  })
+}
+
+test "a gap in the log isn't taken for a second history" with scenarios {
+  with_store(() => {
+    _ = docket("restore 1:0")
+    add_each("a")
+    _ = docket("mark monday")
+    add_each("b c")
+    _ = docket("backup")
+    add_each(each("", "d"))
+    _ = docket("prune --keep-commits 1")
+    expect docket("rescue") == "1:0\n{docket("status").words().get(2) else panic("no status")}\n"
+  })
+}
