@@ -1,5 +1,5 @@
 import bytes
-import server/scenarios { set_disk_fault, start_command }
+import server/scenarios { set_disk_fault, start_command, write_file }
 import ./driver { add_each, contents_of, docket, listed, with_store }
 import ./frame
 import ./snapshot { Snapshot }
@@ -36,5 +36,27 @@ test "the commit after a backup starts a segment" with scenarios {
     add_each("b c")
     expect driver.names_in("db/log") == "1-00000001.segment 1-00000002.segment"
     expect driver.names_in("db/backups") == "1-00000000.backup 1-00000001.backup"
+  })
+}
+
+test "a backup of a killed commit doesn't take the place of the next one of that name"
+    with scenarios {
+  with_store(262_144, () => {
+    add_each("a")
+    driver.without_saving_spare(() => add_each("ghost"))
+    outcome = driver.interrupt("backup", each(0..60), () => {
+      write_file("db/manifest", "scribble\n")
+      add_each("b")
+    }) else return
+
+    // If the backup had its turn first, it has put the killed commit in both copies.
+    if docket("status").starts_with("latest commit 1:3\n") { return }
+    expect listed("list --at 1:2") == "a b"
+    lost = "docket: the manifest has lost commit 1:2 since this command first read it\n"
+    expect outcome.exit_code == 0 or (outcome.exit_code == 1 and outcome.stderr == lost)
+    expect docket("verify") == "no problems found\n"
+    expect docket("rescue 1:2").contains("add b ")
+    _ = docket("restore 1:2")
+    expect listed() == "a b"
   })
 }

@@ -1,5 +1,7 @@
 // Helpers for the tests that run the real command on a simulated machine.
+import tasks
 import server/scenarios { CommandResult, main_host, read_file_bytes, run_command, write_file }
+import server/scenarios { start_command }
 import ./main
 
 // Runs the scene beside a new store in db/. With the default, each commit has its own segment.
@@ -79,6 +81,34 @@ pub fn without_saving_manifest(work: fn()) {
   }
 }
 
+// The same, if it had been killed between the manifest's two copies, and so before it removed a file.
+pub fn without_saving_spare(work: fn()) {
+  before = all_files()
+  work()
+  after = all_files()
+  for path, contents in before {
+    if path == "db/manifest.spare" or not after.has(path) { write_file(path, contents) }
+  }
+}
+
 pub fn put_back_manifests(contents: [u8]) {
   for name in ["manifest", "manifest.spare"] { write_file("db/{name}", contents) }
+}
+
+// Stops a command after this many of the calls that can wait, which take 2 ms each, and does the work
+// meanwhile. The command goes on after a second, in case it has a lock that the work needs. Returns
+// none if it ended before it could be stopped.
+pub fn interrupt(arguments: Str, calls: Int, work: concurrent fn()) -> CommandResult? {
+  process = start_command("db {arguments}")
+  _ = tasks.sleep(2ms * calls)
+  if process.exit_code() is not none { return none }
+
+  process.signal(:stop)
+  _ = tasks.all(work, () => {
+    _ = tasks.sleep(1s)
+    process.signal(:cont)
+  })
+
+  exit_code = process.wait_for_exit(1m) else panic("still running")
+  CommandResult { exit_code, stdout: process.stdout(), stderr: process.stderr() }
 }
