@@ -44,14 +44,14 @@ test "a backup of a killed commit doesn't take the place of the next one of that
   with_store(262_144, () => {
     add_each("a")
     driver.without_saving_spare(() => add_each("ghost"))
-    outcome = driver.interrupt("backup", each(0..60), () => {
+    (outcome, reply) = driver.interrupt("backup", each(0..60), () => {
       write_file("db/manifest", "scribble\n")
-      add_each("b")
+      docket(driver.addition("b"))
     }) else return
 
     // If the backup had its turn first, it has put the killed commit in both copies.
-    if docket("status").starts_with("latest commit 1:3\n") { return }
-    expect listed("list --at 1:2") == "a b"
+    if reply == "committed 1:3\n" { return }
+    expect reply == "committed 1:2\n" and listed("list --at 1:2") == "a b"
     lost = "docket: the manifest has lost commit 1:2 since this command first read it\n"
     expect outcome.exit_code == 0 or (outcome.exit_code == 1 and outcome.stderr == lost)
     expect docket("verify") == "no problems found\n"

@@ -98,17 +98,17 @@ pub fn put_back_manifests(contents: [u8]) {
 // Stops a command after this many of the calls that can wait, which take 2 ms each, and does the work
 // meanwhile. The command goes on after a second, in case it has a lock that the work needs. Returns
 // none if it ended before it could be stopped.
-pub fn interrupt(arguments: Str, calls: Int, work: concurrent fn()) -> CommandResult? {
+pub fn interrupt<T: Owned>(arguments: Str, calls: Int, work: concurrent fn() -> T) -> (CommandResult, T)? {
   process = start_command("db {arguments}")
   _ = tasks.sleep(2ms * calls)
   if process.exit_code() is not none { return none }
 
   process.signal(:stop)
-  _ = tasks.all(work, () => {
+  (answer, _) = tasks.all(work, () => {
     _ = tasks.sleep(1s)
     process.signal(:cont)
   })
 
   exit_code = process.wait_for_exit(1m) else panic("still running")
-  CommandResult { exit_code, stdout: process.stdout(), stderr: process.stderr() }
+  (CommandResult { exit_code, stdout: process.stdout(), stderr: process.stderr() }, answer)
 }

@@ -1,0 +1,97 @@
+// A kill leaves the manifest's copies different, and one of them is damaged during a later command.
+import server/scenarios { run_command }
+import ./driver { add_each, addition, damage, docket, interrupt, listed, with_store }
+import ./driver { without_saving_spare }
+import ./manifest
+
+table Killed | arguments: Str {
+  commit     | "add ghost 2027-03-01T09:30 4B Doe"
+  restore    | "restore 1:2"
+}
+
+// `latest` stands for the commit that was the latest after the kill.
+table Command   | arguments: Str {
+  backup        | "backup"
+  restore_last  | "restore latest"
+  restore_point | "restore keep"
+  mark          | "mark new latest"
+  undo          | "undo 1:2"
+  commit        | "add c 2027-03-01T09:30 4B Doe"
+  prune         | "prune --keep-commits 1"
+  thinning      | "prune --keep-commits 2 --keep-backups 1"
+}
+
+// What others do once the copy is damaged.
+type Others = nothing | commit | commit_and_back_up | restore
+
+// No command makes this many calls.
+type Calls = Int where 0 <= it < 120
+
+fn latest_commit() -> Text { docket("status").words().get(2) else panic("not a status") }
+
+// Returns the commit that they made, if it has the hearing `late`.
+fn Others.act(self) -> Text? {
+  if self is :nothing { return none }
+  if self is :restore { _ = docket("restore keep --note others") }
+  made = docket(addition("late")).trim().trim_prefix("committed ")
+  if self is :commit_and_back_up { _ = docket("backup") }
+  made
+}
+
+data Case {
+  killed: Killed,
+  command: Command,
+  others: Others,
+  calls: Calls,
+  is_small: Bool = false,
+  damages_spare: Bool = false,
+}
+
+fn Case.check(self) {
+  with_store(if @is_small { 1 } else { 100_000 }, () => {
+    add_each("a")
+    _ = docket("mark keep")
+    add_each("b")
+    without_saving_spare(() => { _ = docket(@killed.arguments) })
+
+    arguments = @command.arguments.replace("latest", latest_commit())
+    (outcome, late) = interrupt(arguments, @calls, () => {
+      damage("db/{manifest.copies[if @damages_spare { 1 } else { 0 }]}")
+      @others.act()
+    }) else return
+
+    expect @calls < 119
+    expect outcome.exit_code == 0
+      or (outcome.exit_code == 1 and outcome.stdout == "" and is_fair_refusal(outcome.stderr))
+
+    // Each acknowledged commit has its own calendar, unless a prune didn't have to retain it.
+    expect listed("list --at keep") == "a"
+    if @command is not :prune | :thinning {
+      expect listed("list --at 1:2") == "a b"
+      if late is some(commit) { expect listed("list --at {commit}").ends_with("late") }
+    }
+
+    // The backups, the log and the current calendar tell one story, once the copy is rewritten.
+    expect run_command("db {addition("z")}").exit_code == 0
+    expect docket("verify") == "no problems found\n"
+  })
+}
+
+// The command has found that the killed commit is gone, or that another's record is in its place.
+fn is_fair_refusal(stderr: Str) -> Bool {
+  reasons = ["since this command first read it", "there's no commit", "wrong branch: log/"]
+  reasons.any(reason => stderr.contains(reason))
+}
+
+test "no acknowledged commit is lost or swapped, and no restore point is lost" (case: Case)
+    with scenarios {
+  set_time_limit(120s)
+  case.check()
+}
+
+// Generated numbers are mostly small, so this goes through the whole of each command.
+test "nor at any stage of a command" with scenarios {
+  set_time_limit(300s)
+  (killed, command) = (each(Killed.all), each(Command.all))
+  Case { killed, command, others: each(Others.all), calls: each(0..24) * 5 }.check()
+}
