@@ -33,6 +33,8 @@
     never changes the current calendar or its history.
 15. What a killed or failed command leaves behind never hides, from `rescue`'s list, a latest commit
     whose files are sound.
+16. Whenever one copy of the manifest is damaged, even during a command, no acknowledged commit is lost
+    or swapped for another, and no prune removes what a retained restore point needs.
 
 ## Other rules
 The owner has settled these:
@@ -106,6 +108,11 @@ The rest:
   pruned commits without a word.
 - A copy of the manifest that's missing or damaged is passed over. One that the disk won't read stops
   every command until it's readable or removed, since it may be the newer copy.
+- A kill between the two saves leaves its work in just one copy. If that copy is damaged while a backup,
+  a restore, a mark, an undo, a prune or `verify` is under way, and a commit that the command had read
+  is lost with it, the command refuses, and can be run again.
+- A backup is written under a name that has `.pending-` in it, and takes its own only as it's listed.
+  The next prune removes one that a killed, failed or refused backup has left.
 - If the two copies are at different commits, the newer has to include the other's, and its own has
   to be in this store's log or backups. Otherwise every command refuses until one is moved away,
   since it may have come from another store.

@@ -193,7 +193,7 @@ write files. These are only tested, for every rule below:
 
 The proofs also know the commit that you ask for only by its name, such as 1:3. But a commit that's
 killed before it's acknowledged can leave its name to the next one. It isn't proved that a restore or
-`rescue` tells those two apart, and REVIEWS.md has cases in which they don't.
+`rescue` tells those two apart, and REVIEWS.md has a case in which `rescue` doesn't.
 
 Commits:
 - An add, move or cancel does what it says and touches no other hearing. It fits the calendar unless
@@ -212,6 +212,9 @@ The manifest:
   date, except by `prune`.
 - A commit, a backup or a restore has its record or its copy on the disk before it saves the manifest.
   A prune saves the manifest before it removes a file.
+- A backup takes its name only in a turn whose manifest has passed the check that it still has that very
+  commit. A backup, a restore, a mark, an undo and a prune each make the same check for the latest
+  commit that they read at first. What the check finds is only tested.
 - A command only uses a manifest that has passed the check for being out of date. For a prune, that
   check can't skip an unreadable file. What the check finds is only tested.
 
@@ -296,6 +299,9 @@ Undoing:
 - In generated histories with killed commits, restores and backups, and with lost files, `rescue` lists
   the latest commit if it has a file, or a killed one on top of it. With no file lost, it lists exactly
   the end of each history.
+- After a kill between the manifest's copies, either one can be damaged at any stage of a later command,
+  while others commit, back up or restore. Acknowledged commits keep their calendars, restore points
+  still work, and `verify` finds nothing.
 - A copy of the manifest from another store, or from a clone that's at another commit, never replaces
   the store's own while that one is intact.
 - Commits go on during a backup or a rebuild. Every command that changes a store is raced with a

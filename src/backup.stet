@@ -1,7 +1,7 @@
 // Base backups, which are copied while writers go on.
 import ./history { CommitId }
-import ./manifest { Turn }
-import ./snapshot { Snapshot }
+import ./manifest { Manifest, Turn }
+import ./snapshot { Pending, Snapshot }
 import ./store { HeldFiles }
 
 // Backs up the latest commit, and returns it.
@@ -15,11 +15,24 @@ pub fn make(dir: Path) -> CommitId {
 // A backup counts only once the manifest lists it. Until then a prune would take it for a crash's
 // leftover, so the files have to be held.
 pub fn add(held: HeldFiles, image: Snapshot) {
-  claim before Turn.save(_, _) { Snapshot.save returned _ }
+  claim before Turn.save(_, _) {
+    Snapshot.save_pending returned _ and Pending.put_in_place returned _
+  }
 
-  image.save(held.dir, :backup)
+  // A backup of a commit that the manifest has lost would pass for the next one of that name, or
+  // replace that one's backup, or make the manifest look out of date.
+  claim before Pending.put_in_place(_) {
+    any Manifest.check_still_has(state, _, commit) returned _ {
+      commit == image.stamp
+        and any HeldFiles.take_turn(_) returned turn { identical(turn.state, state) }
+    }
+  }
 
-  var turn = manifest.take_turn(held.dir), state = turn.state
+  pending = image.save_pending(held.dir)
+
+  var turn = held.take_turn(), state = turn.state
+  turn.state.check_still_has(held.dir, image.stamp)
+  pending.put_in_place()
   state.catalog.backups.push_unique(image.stamp)
   turn.save(state)
 }

@@ -71,20 +71,6 @@ pub fn Catalog.resolve(self, wanted: Target?) -> CommitId {
   commit
 }
 
-pub data LostCommit { commit: CommitId }
-
-pub LostCommit is Shown {
-  fn text(self) -> Text {
-    "the manifest has lost commit {@commit} since this command first read it"
-  }
-}
-
-// A later reading of the manifest can be a commit behind an earlier one, if the newer copy was
-// damaged or replaced in between.
-pub fn Catalog.check_still_has(self, commit: CommitId) {
-  if not @timelines.has(commit) { fail LostCommit { commit } }
-}
-
 // Records a new segment, or the new end of the latest one.
 pub fn Catalog.put_segment(edit self, segment: Segment) {
   if @segments.last()?.first == segment.first { _ = @segments.pop() }

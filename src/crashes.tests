@@ -132,6 +132,9 @@ test "an interrupted backup does no harm, and an acknowledged one is enough" wit
     check_still_works()
     if outcome.stdout != "" { remove_file("db/log/1-00000001.segment") }
     expect listed("list --at 1:2") == "a b" and listed("list --at 1:3") == "a b later"
+
+    _ = docket("prune")
+    expect driver.names_in("db/backups").words().count() == driver.backed_up().words().count()
   })
 }
 

@@ -81,7 +81,8 @@ pub fn without_saving_manifest(work: fn()) {
   }
 }
 
-// The same, if it had been killed between the manifest's two copies, and so before it removed a file.
+// The same, if it had been killed between the manifest's two copies, and so before it removed a
+// file.
 pub fn without_saving_spare(work: fn()) {
   before = all_files()
   work()
@@ -95,10 +96,14 @@ pub fn put_back_manifests(contents: [u8]) {
   for name in ["manifest", "manifest.spare"] { write_file("db/{name}", contents) }
 }
 
-// Stops a command after this many of the calls that can wait, which take 2 ms each, and does the work
-// meanwhile. The command goes on after a second, in case it has a lock that the work needs. Returns
-// none if it ended before it could be stopped.
-pub fn interrupt<T: Owned>(arguments: Str, calls: Int, work: concurrent fn() -> T) -> (CommandResult, T)? {
+// Stops a command after this many of the calls that can wait, which take 2 ms each, and does the
+// work meanwhile. The command goes on after a second, in case it has a lock that the work needs.
+// Returns none if it ended before it could be stopped.
+pub fn interrupt<T: Owned>(
+  arguments: Str,
+  calls: Int,
+  work: concurrent fn() -> T,
+) -> (CommandResult, T)? {
   process = start_command("db {arguments}")
   _ = tasks.sleep(2ms * calls)
   if process.exit_code() is not none { return none }

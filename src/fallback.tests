@@ -22,7 +22,7 @@ table Command   | arguments: Str {
 }
 
 // What others do once the copy is damaged.
-type Others = nothing | commit | commit_and_back_up | restore
+type Others = nothing | commit | two_commits | commit_and_back_up | restore
 
 // No command makes this many calls.
 type Calls = Int where 0 <= it < 120
@@ -34,6 +34,7 @@ fn Others.act(self) -> Text? {
   if self is :nothing { return none }
   if self is :restore { _ = docket("restore keep --note others") }
   made = docket(addition("late")).trim().trim_prefix("committed ")
+  if self is :two_commits { add_each("more") }
   if self is :commit_and_back_up { _ = docket("backup") }
   made
 }
@@ -77,9 +78,15 @@ fn Case.check(self) {
   })
 }
 
-// The command has found that the killed commit is gone, or that another's record is in its place.
+// The command has found that the killed commit is gone, that another's record is in its place, or
+// that the others' restore has left nothing to undo.
 fn is_fair_refusal(stderr: Str) -> Bool {
-  reasons = ["since this command first read it", "there's no commit", "wrong branch: log/"]
+  reasons = [
+    "since this command first read it",
+    "there's no commit",
+    "wrong branch: log/",
+    "isn't in the ancestry",
+  ]
   reasons.any(reason => stderr.contains(reason))
 }
 

@@ -1,4 +1,5 @@
 // The data files in a store's folder, and what can be wrong with them.
+import codec
 import file_trees
 import io
 import ./history { CommitId }
@@ -24,6 +25,15 @@ pub FileId is Shown {
 }
 
 pub fn FileId.path(self, dir: Path) -> Path { "{dir}/{@kind.folder}/{@name()}" }
+
+const pending_mark = ".pending-"
+const tag_size = 8
+
+// Where the file can be written before it takes its name. Each call gives another path, since two
+// commands may be writing it at once.
+pub fn FileId.pending_path(self, dir: Path) -> Path {
+  "{dir}/{@kind.folder}/{@name()}{pending_mark}{codec.hex(Random.bytes(tag_size))}"
+}
 
 pub fn Kind.path(self, dir: Path) -> Path { "{dir}/{@folder}" }
 
@@ -71,7 +81,13 @@ fn remove(dir: Path, kind: Kind, name: Text) {
 }
 
 fn Kind.owns(self, name: Str) -> Bool {
-  file_trees.is_unfinished(name) or @file_named(name) is not none
+  file_trees.is_unfinished(name) or @file_named(final_name(name)) is not none
+}
+
+// The name that a pending file is meant to take. Any other name is left as it is.
+fn final_name(name: Str) -> Str {
+  (stem, some(tag)) = name.cut_text(pending_mark) else return name
+  if codec.from_hex(tag)?.size == tag_size { stem } else { name }
 }
 
 // Undoes `FileId.name`. Each commit calls this for every file, so it builds no text.
@@ -85,6 +101,11 @@ fn Kind.file_named(self, name: Str) -> FileId? {
 
 test "a file's name reads back" (file: FileId) { expect file.kind.file_named(file.name()) == file }
 
-expect Kind.backup.owns("2-00000007.backup")
+expect Kind.backup.owns(each("2-00000007.backup", "2-00000007.backup.pending-0123456789abcdef"))
 expect not Kind.backup.owns(each("2-00000007.backup.copy", "2-00000007.segment", "mine.backup"))
+
+expect not Kind.backup.owns(
+  each("2-00000007.backup.pending-review", "mine.pending-0123456789abcdef")
+)
+
 expect not Kind.backup.owns(each("02-00000007.backup", "2-7.backup", "2-000000007.backup"))

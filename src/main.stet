@@ -31,6 +31,8 @@ claim never uses files except [
   store.create,
   manifest.Manifest.write,
   snapshot.Snapshot.save,
+  snapshot.Snapshot.save_pending,
+  snapshot.Pending.put_in_place,
   segments.start,
   segments.Segment.extended,
   files.sweep,
@@ -38,6 +40,17 @@ claim never uses files except [
 
 // Only `init` saves a manifest without having read the one that it replaces.
 claim never uses manifest.Manifest.write except [manifest.Turn.save, store.create]
+
+// Only `init` writes a backup straight under its name.
+claim never uses snapshot.Snapshot.save except [store.create, store.save_with_checkpoint]
+
+// A command that reads first, and takes its turn later, checks that the manifest hasn't fallen back
+// in between. The other two go by what they read in the turn itself.
+claim never uses manifest.take_turn except [
+  store.HeldFiles.take_turn,
+  store.Writer.commit,
+  points.unmark,
+]
 
 // Files are removed in just two places, and each has claims about what it spares.
 claim never uses io.remove except [files.sweep]

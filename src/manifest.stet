@@ -120,6 +120,27 @@ fn Manifest.write(self, dir: Path) {
   }
 }
 
+pub data LostCommit { commit: CommitId }
+
+pub LostCommit is Shown {
+  fn text(self) -> Text {
+    "the manifest has lost commit {@commit} since this command first read it"
+  }
+}
+
+// A later reading of the manifest can be behind an earlier one, if a kill left the copies different
+// and the newer was damaged in between. The next commit then takes the lost one's name, so this
+// goes by the digest. It reads a segment only if others have added to the one that has the commit.
+pub fn Manifest.check_still_has(self, dir: Path, commit: Stamp) {
+  claim if succeeds { @catalog.timelines.has(commit.id) }
+
+  is_there = @head == commit
+    or @catalog.backups.has(commit)
+    or (@catalog.segments.last_where(segment => segment.holds(commit.id)) is some(segment)
+      and segment.has_record_of(dir, commit))
+  if not (is_there and @catalog.timelines.has(commit.id)) { fail LostCommit { commit: commit.id } }
+}
+
 pub fn load_copy(dir: Path, name: Str) -> Manifest {
   contents = io.read("{dir}/{name}") catch io.Error { reason: :missing, .. } {
     fail Fault.gap("{name} is missing")

@@ -17,8 +17,7 @@ pub fn mark(dir: Path, name: PointName, target: Target?) -> CommitId {
   commit = held.catalog.resolve(target)
   _ = rebuild.calendar_at(held, commit)
 
-  var turn = manifest.take_turn(dir), state = turn.state
-  state.catalog.check_still_has(commit)
+  var turn = held.take_turn(), state = turn.state
   if state.catalog.points.get(name) is some(named) and named != commit {
     fail NameTaken { name, commit: named }
   }

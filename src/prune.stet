@@ -54,7 +54,7 @@ pub fn run(dir: Path, policy: Policy, keep_backups: Count?) -> List<Text> {
   sound: List<Segment> = if keep_backups is none { [] } else { sound_segments(held, intact) }
 
   // Writers have to wait from here, or a segment that one was starting would look like a leftover.
-  var turn = manifest.take_turn(dir), state = turn.state
+  var turn = held.take_turn(), state = turn.state
   freshness.check(dir, turn.state)
   state.catalog = retention.pruned(state.catalog, policy, intact)
   if keep_backups is some(newest) {

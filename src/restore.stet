@@ -36,8 +36,7 @@ pub fn run(dir: Path, target: Target, note: Label?) -> Restored {
   image = rebuild.calendar_at(held, held.catalog.resolve(target)).image
   loop {
     secured = secure_latest(edit held, image.stamp)
-    var turn = manifest.take_turn(dir)
-    turn.state.catalog.check_still_has(image.stamp.id)
+    var turn = held.take_turn()
     if can_leave(turn, secured) { return start_timeline(edit turn, image, note) }
   }
 }
@@ -49,7 +48,7 @@ type Secured = restorable(Stamp) | lost(CommitId)
 // has a hole. This backs it up in that case, while writers go on. `fork` is known to be restorable.
 fn secure_latest(edit held: HeldFiles, fork: Stamp) -> Secured {
   head = store.read_manifest(held.dir).head
-  held.refresh(head.id)
+  held.refresh(head)
 
   // Following the log from the fork is quickest, unless a later backup saves reading most of it.
   has_later_backup = held.catalog.bases(head.id).any(base => base.id.number > fork.id.number)
@@ -60,7 +59,7 @@ fn secure_latest(edit held: HeldFiles, fork: Stamp) -> Secured {
   _ = rebuild.calendar_at(held, head.id) catch hole {
     latest = store.current(held.dir) catch store.Unreadable(unreadable) {
       state = store.read_manifest(held.dir)
-      held.refresh(state.head.id)
+      held.refresh(state.head)
       rebuild.salvage(held, state) else {
         io.print_error("docket: warning: {hole}, and its calendar is lost too: {unreadable.fault}")
         return :lost(unreadable.head)

@@ -61,6 +61,16 @@ pub fn Segment.extended(self, dir: Path, record: Record) -> Segment {
 
 pub fn Segment.load(self, dir: Path) -> List<Entry> { @decode(files.open(dir, @file()).read_all()) }
 
+// Whether it has this very commit, and not just one of that name.
+pub fn Segment.has_record_of(self, dir: Path, commit: Stamp) -> Bool {
+  last = @last_stamp()
+  if last.id == commit.id {
+    last == commit
+  } else {
+    @load(dir).any(entry => entry.stamp() == commit)
+  }
+}
+
 // Returns all of the segment's commits, or fails if any of them can't be trusted.
 pub fn Segment.decode(self, contents: [u8]) -> List<Entry> {
   file = @file()

@@ -17,6 +17,26 @@ pub fn Snapshot.save(self, dir: Path, kind: Kind) {
   io.save(FileId { kind, commit: @stamp.id }.path(dir), frame.wrap(bytes.encode(self)))
 }
 
+// A backup that's on the disk under a name that nothing reads. A prune removes one that's left
+// there.
+pub type Pending { path: Path, place: Path }
+
+pub fn Snapshot.save_pending(self, dir: Path) -> Pending {
+  claim if succeeds { io.save(durable: true) returned _ }
+
+  file = FileId { kind: :backup, commit: @stamp.id }
+  path = file.pending_path(dir)
+  io.make_folders(Kind.backup.path(dir))
+  io.save(path, frame.wrap(bytes.encode(self)))
+  Pending { path, place: file.path(dir) }
+}
+
+pub fn Pending.put_in_place(self) {
+  claim if succeeds { io.rename(durable: true) returned _ }
+
+  io.rename(@path, @place)
+}
+
 pub fn load(dir: Path, kind: Kind, expected: Stamp) -> Snapshot {
   file = FileId { kind, commit: expected.id }
   decode(files.open(dir, file).read_all(), file, expected)

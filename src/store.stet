@@ -62,24 +62,49 @@ pub fn read_manifest(dir: Path) -> Manifest {
 
 // A catalog whose backups and segments can't be pruned until this is dropped. It doesn't hold up
 // writers. Whatever reads those files outside a writer's turn takes one.
-pub type HeldFiles { lock: io.Lock, pub readonly dir: Path, pub readonly catalog: Catalog }
+pub type HeldFiles {
+  lock: io.Lock,
+  head: Stamp,  // the catalog's latest commit
+  pub readonly dir: Path,
+  pub readonly catalog: Catalog,
+}
 
 // Pruning holds the files alone. Take this before the manifest's lock.
 pub fn hold_files(take dir: Path, alone: Bool = false) -> HeldFiles {
   _ = read_manifest(dir)  // Locking would create the file, even in a folder that isn't a store.
   lock = io.lock("{dir}/{files_lock}", shared: not alone)
-  catalog = read_manifest(dir).catalog  // A prune may have finished while this was waiting.
-  HeldFiles { lock, dir, catalog }
+  state = read_manifest(dir)  // A prune may have finished while this was waiting.
+  HeldFiles { lock, dir, head: state.head, catalog: state.catalog }
 }
 
 // Catches up with what has been committed or backed up since the catalog was read, at least as far
 // as the commit `seen`.
-pub fn HeldFiles.refresh(edit self, seen: CommitId) {
-  claim if succeeds { @catalog.timelines.has(seen) }
+pub fn HeldFiles.refresh(edit self, seen: Stamp) {
+  claim if succeeds { @catalog.timelines.has(seen.id) }
 
-  @catalog = read_manifest(@dir).catalog
-  @catalog.check_still_has(seen)
+  state = read_manifest(@dir)
+  @check_kept_by(state)
+  state.check_still_has(@dir, seen)
+  @head = state.head
+  @catalog = state.catalog
 }
+
+// Takes a turn in which to act on what was worked out from the held catalog.
+pub fn HeldFiles.take_turn(self) -> Turn {
+  claim if succeeds {
+    any Manifest.check_still_has(state, _, commit) returned _ {
+      identical(state, result.state) and commit == @head
+    }
+  }
+
+  turn = manifest.take_turn(@dir)
+  @check_kept_by(turn.state)
+  turn
+}
+
+// Fails if a later manifest has lost anything that was read from this one. One that has the latest
+// commit has all of the earlier ones too.
+fn HeldFiles.check_kept_by(self, later: Manifest) { later.check_still_has(@dir, @head) }
 
 // Returns the calendar as of the latest commit. Writers go on while it's being read.
 pub fn current(dir: Path) -> Snapshot {

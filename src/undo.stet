@@ -42,8 +42,7 @@ pub fn run(dir: Path, ranges: Ranges, note: Label, is_dry_run: Bool) -> Outcome 
     var reading = read_history(held, selection.select(held.catalog, ranges))
 
     // Writers wait from here, so that nothing can come between the last commit read and the undo.
-    var turn = manifest.take_turn(dir)
-    turn.state.catalog.check_still_has(reading.reached.id)
+    var turn = held.take_turn()
 
     // A restore may have changed the ancestry.
     if turn.state.head.id.timeline != reading.reached.id.timeline { continue }
@@ -101,5 +100,5 @@ fn Reading.catch_up(edit self, turn: Turn) {
   @read_on(turn.dir, turn.state.catalog)
 
   // If the manifest fell back, a new commit may have taken the name of the last one that was read.
-  if @reached != turn.state.head { fail catalog.LostCommit { commit: @reached.id } }
+  if @reached != turn.state.head { fail manifest.LostCommit { commit: @reached.id } }
 }

@@ -1,6 +1,5 @@
 // Finds damage before a restore depends on the file.
-import ./catalog { LostCommit }
-import ./manifest
+import ./manifest { LostCommit }
 import ./rebuild
 import ./snapshot
 import ./store { HeldFiles }
@@ -56,7 +55,7 @@ fn manifest_problems(dir: Path) -> List<Text> {
 fn compare_current_with_log(edit held: HeldFiles) {
   current = store.current(held.dir)
   head = current.stamp.id
-  held.refresh(head)
+  held.refresh(current.stamp)
   if rebuild.calendar_at(held, head).image != current {
     fail store.Unreadable { head, fault: :damaged("the calendar differs from its log") }
   }
