@@ -257,3 +257,24 @@ test "commits go on while it reads the log, and the surplus still goes" with sce
     expect listed("list --at 1:1") == "a" and listed("list --at 1:4") == "a b c d"
   })
 }
+
+test "a prune doesn't rely on a backup that the manifest loses meanwhile" with scenarios {
+  with_store(262_144, () => {
+    add_each("a")
+    _ = docket("mark keep")
+    driver.without_saving_spare(() => { _ = docket("backup") })
+    set_disk_fault(:stalled("db/backups/1-00000001.backup"))
+    pruning = start_command("db prune --keep-commits 1")
+    expect pruning.wait_for_exit(1s) is none
+    write_file("db/manifest", "scribble\n")
+    before = all_files()
+    set_disk_fault(:ok)
+
+    expect pruning.wait_for_exit(1m) == 1 and pruning.stdout() == "" and all_files() == before
+    expect pruning.stderr()
+      == "docket: the manifest has lost the backup of 1:1 since this command first read it\n"
+    _ = docket("cancel a")
+    _ = docket("restore keep")
+    expect listed() == "a"
+  })
+}
