@@ -1,5 +1,5 @@
 // A kill leaves the manifest's copies different, and one of them is damaged during a later command.
-import server/scenarios { run_command }
+import server/scenarios { remove_file, run_command }
 import ./driver { add_each, addition, damage, docket, interrupt, listed, with_store }
 import ./driver { without_saving_spare }
 import ./manifest
@@ -7,6 +7,9 @@ import ./manifest
 table Killed | arguments: Str {
   commit     | "add ghost 2027-03-01T09:30 4B Doe"
   restore    | "restore 1:2"
+  backup     | "backup"
+  mark       | "mark other 1:2"
+  prune      | "prune --keep-commits 2"
 }
 
 // `latest` stands for the commit that was the latest after the kill.
@@ -52,6 +55,7 @@ fn Case.check(self) {
   with_store(if @is_small { 1 } else { 100_000 }, () => {
     add_each("a")
     _ = docket("mark keep")
+    if @killed is :prune { _ = docket("backup") }  // Now it has something to remove.
     add_each("b")
     without_saving_spare(() => { _ = docket(@killed.arguments) })
 
@@ -100,5 +104,28 @@ test "no acknowledged commit is lost or swapped, and no restore point is lost" (
 test "nor at any stage of a command" with scenarios {
   set_time_limit(300s)
   (killed, command) = (each(Killed.all), each(Command.all))
-  Case { killed, command, others: each(Others.all), calls: each(0..24) * 5 }.check()
+
+  // A killed commit is hardest to tell apart inside a segment, and small ones give a prune more to
+  // do.
+  is_small = killed is :backup | :mark | :prune
+  Case { killed, command, others: each(Others.all), calls: each(0..24) * 5, is_small }.check()
+}
+
+test "a backup that the manifest has lost doesn't vouch for a commit" with scenarios {
+  set_time_limit(120s)
+  with_store(() => {
+    add_each("a")
+    _ = docket("mark keep")
+    add_each("b")
+    without_saving_spare(() => { _ = docket("backup") })
+    remove_file("db/log/1-00000002.segment")
+
+    command = each("restore keep", "mark new")
+    (outcome, _) = interrupt(command, each(0..120), () => damage("db/manifest")) else return
+    if outcome.exit_code == 0 {
+      expect listed("list --at 1:2") == "a b"
+    } else {
+      expect outcome.exit_code == 1 and listed() == "a b"
+    }
+  })
 }

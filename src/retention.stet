@@ -25,9 +25,9 @@ pub spec fn starts_from(catalog: Catalog, intact: [Stamp], target: CommitId, bas
   }
 }
 
-// Whether `kept` still lists that backup, and every segment with a commit that the restore replays.
+// Whether `kept` lists that backup, and every segment with a commit that the restore replays.
 pub spec fn spares(catalog: Catalog, kept: Catalog, target: CommitId, base: Stamp) -> Bool {
-  (not catalog.backups.has(base) or kept.backups.has(base)) and every segment in catalog.segments {
+  kept.backups.has(base) and every segment in catalog.segments {
     every commit: CommitId {
       if segment.holds(commit) and catalog.replays(base.id.number, target, commit) {
         kept.segments.has(segment)
@@ -46,6 +46,7 @@ spec fn Span.covers(self, catalog: Catalog, commit: CommitId) -> Bool {
 // Returns the catalog without the files that no retained commit needs. `intact` lists the backups
 // that can be read, since a restore falls back on an older backup if a newer one is damaged.
 pub fn pruned(catalog: Catalog, policy: Policy, intact: [Stamp]) -> Catalog {
+  proved require every backup in intact { catalog.backups.has(backup) }
   claim every target: CommitId, base: Stamp {
     if is_retained(catalog, policy, target) and starts_from(catalog, intact, target, base) {
       spares(catalog, result, target, base)
@@ -108,6 +109,7 @@ fn narrowed_to(catalog: Catalog, spans: [Span]) -> Catalog {
   claim every span in spans {
     every target: CommitId, base: Stamp {
       if span.covers(catalog, target)
+          and catalog.backups.has(base)
           and span.from <= base.id.number
           and catalog.timelines.leads_to(target, base.id) {
         spares(catalog, result, target, base)
