@@ -214,7 +214,8 @@ The manifest:
   A prune saves the manifest before it removes a file.
 - A backup takes its name only in a turn whose manifest has passed the check that it still has that very
   commit. A backup, a restore, a mark, an undo and a prune each make the same check for the latest
-  commit that they read at first. What the check finds is only tested.
+  commit that they read at first. What the check finds is only tested. None of them goes on unless
+  every backup that was listed then still is.
 - A command only uses a manifest that has passed the check for being out of date. For a prune, that
   check can't skip an unreadable file. What the check finds is only tested.
 
@@ -231,10 +232,12 @@ Restoring and rescuing:
   name. Finding them, and the list of each history's highest commit, are only tested.
 
 Pruning:
-- For every retained commit, a prune keeps the newest intact backup in its ancestry and the log from
-  there, unless `--keep-backups` thins that backup out. It removes no file that the manifest still
-  lists, and counts a backup as intact only if it has just read it. That it finds every intact backup
-  and removes what's left over, and its defaults of 1,000 commits and 3 timelines, are only tested.
+- A prune counts a backup as intact only if it has just read it, and the manifest that it's replacing
+  lists it. For every commit that's retained by that manifest, it keeps the newest such backup in its
+  ancestry, if there is one, and each listed segment from there. The exception is a backup that
+  `--keep-backups` thins out. It removes no file that the new manifest lists. That it finds every intact
+  backup, that the manifest lists the whole log, that it removes what's left over, and its defaults of
+  1,000 commits and 3 timelines, are only tested.
 - `--keep-backups` removes nothing more than backups between the oldest and the N newest. Call a commit
   "in reach" if it has a backup in its ancestry and all of the log from there, in files that the prune
   has just read and found sound. Every commit that's in reach without the option stays so, and a backup

@@ -101,14 +101,26 @@ test "no acknowledged commit is lost or swapped, and no restore point is lost" (
 }
 
 // Generated numbers are mostly small, so this goes through the whole of each command.
-test "nor at any stage of a command" with scenarios {
-  set_time_limit(300s)
-  (killed, command) = (each(Killed.all), each(Command.all))
+fn check_each_stage(killed: Killed, others: Others, is_small: Bool) {
+  Case { killed, command: each(Command.all), others, calls: each(0..24) * 5, is_small }.check()
+}
 
-  // A killed commit is hardest to tell apart inside a segment, and small ones give a prune more to
-  // do.
-  is_small = killed is :backup | :mark | :prune
-  Case { killed, command, others: each(Others.all), calls: each(0..24) * 5, is_small }.check()
+// Inside a segment, it takes the most work to tell from the next commit of its name.
+test "nor at any stage of a command, after a killed commit" with scenarios {
+  set_time_limit(300s)
+  check_each_stage(:commit, each(Others.all), is_small: false)
+}
+
+test "nor after a killed restore" with scenarios {
+  set_time_limit(300s)
+  check_each_stage(:restore, each(Others.all), is_small: false)
+}
+
+// These leave no name for others to take, and small segments give a prune more to remove.
+test "nor after a killed backup, mark or prune" with scenarios {
+  set_time_limit(300s)
+  killed = each(Killed.backup, Killed.mark, Killed.prune)
+  check_each_stage(killed, each(Others.nothing, Others.commit_and_back_up), is_small: true)
 }
 
 test "a backup that the manifest has lost doesn't vouch for a commit" with scenarios {

@@ -120,11 +120,16 @@ fn Manifest.write(self, dir: Path) {
   }
 }
 
-pub data LostCommit { commit: CommitId }
+pub type Lost = commit(CommitId) | backup(CommitId)
 
-pub LostCommit is Shown {
+pub Lost is Shown {
   fn text(self) -> Text {
-    "the manifest has lost commit {@commit} since this command first read it"
+    what = match self {
+      :commit(id) => "commit {id}"
+      :backup(id) => "the backup of {id}"
+    }
+
+    "the manifest has lost {what} since this command first read it"
   }
 }
 
@@ -138,7 +143,7 @@ pub fn Manifest.check_still_has(self, dir: Path, commit: Stamp) {
     or @catalog.backups.has(commit)
     or (@catalog.segments.last_where(segment => segment.holds(commit.id)) is some(segment)
       and segment.has_record_of(dir, commit))
-  if not (is_there and @catalog.timelines.has(commit.id)) { fail LostCommit { commit: commit.id } }
+  if not (is_there and @catalog.timelines.has(commit.id)) { fail Lost.commit(commit.id) }
 }
 
 pub fn load_copy(dir: Path, name: Str) -> Manifest {

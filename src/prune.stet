@@ -51,6 +51,7 @@ pub fn run(dir: Path, policy: Policy, keep_backups: Count?) -> List<Text> {
 
   held = store.hold_files(dir, alone: true)
   intact = held.catalog.backups.filter(backup => is_intact(dir, backup))
+  prove every backup in intact { held.catalog.backups.has(backup) }
   sound: List<Segment> = if keep_backups is none { [] } else { sound_segments(held, intact) }
 
   // Writers have to wait from here, or a segment that one was starting would look like a leftover.
@@ -72,6 +73,7 @@ pub fn run(dir: Path, policy: Policy, keep_backups: Count?) -> List<Text> {
   var removed = List<Text>()
   for kind in Kind.all {
     keep = Set.of(listed_files(turn.state, kind).map(file => file.name()))
+    prove has_all_listed(keep, turn.state, kind)
     for name in files.sweep(dir, kind, keep) { removed.push("{kind.folder}/{name}") }
   }
 

@@ -97,14 +97,23 @@ pub fn HeldFiles.take_turn(self) -> Turn {
     }
   }
 
+  claim if succeeds {
+    every backup in @catalog.backups { result.state.catalog.backups.has(backup) }
+  }
+
   turn = manifest.take_turn(@dir)
   @check_kept_by(turn.state)
   turn
 }
 
 // Fails if a later manifest has lost anything that was read from this one. One that has the latest
-// commit has all of the earlier ones too.
-fn HeldFiles.check_kept_by(self, later: Manifest) { later.check_still_has(@dir, @head) }
+// commit has all of the earlier ones too, and no prune can have dropped a backup meanwhile.
+fn HeldFiles.check_kept_by(self, later: Manifest) {
+  later.check_still_has(@dir, @head)
+  if @catalog.backups.first_where(backup => not later.catalog.backups.has(backup)) is some(lost) {
+    fail manifest.Lost.backup(lost.id)
+  }
+}
 
 // Returns the calendar as of the latest commit. Writers go on while it's being read.
 pub fn current(dir: Path) -> Snapshot {

@@ -100,5 +100,5 @@ fn Reading.catch_up(edit self, turn: Turn) {
   @read_on(turn.dir, turn.state.catalog)
 
   // If the manifest fell back, a new commit may have taken the name of the last one that was read.
-  if @reached != turn.state.head { fail manifest.LostCommit { commit: @reached.id } }
+  if @reached != turn.state.head { fail manifest.Lost.commit(@reached.id) }
 }

@@ -225,5 +225,5 @@ test "an undo refuses if the last commit that it read gives way to another of th
   var reading = read_history(held, Selection { commits: Set.of([first]), base: history.origin })
   for name in manifest.copies { io.save("db/{name}", stale) }
   expect writer.commit([], "not read") == second
-  expect reading.catch_up(manifest.take_turn("db")) fails manifest.LostCommit { commit: second }
+  expect reading.catch_up(manifest.take_turn("db")) fails manifest.Lost.commit(second)
 }

@@ -1,5 +1,5 @@
 // Finds damage before a restore depends on the file.
-import ./manifest { LostCommit }
+import ./manifest { Lost }
 import ./rebuild
 import ./snapshot
 import ./store { HeldFiles }
@@ -16,7 +16,7 @@ pub fn problems(dir: Path) -> List<Text> {
   var held = store.hold_files(dir)
   var found = manifest_problems(dir)
   compare_current_with_log(edit held) catch e {
-    if e is LostCommit(lost) { fail lost }
+    if e is Lost(lost) { fail lost }
     found.push("{e}")
   }
 
