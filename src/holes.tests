@@ -91,6 +91,28 @@ test "it does so without the checkpoint, if the manifest's changes span the hole
   })
 }
 
+test "it does so when the checkpoint was a restore's, whose record is damaged too" with scenarios {
+  with_store(262_144, () => {
+    add_each("a")
+    _ = docket("backup")
+    add_each("junk")
+    expect docket("restore 1:1").starts_with("restored 1:1 as commit 2:2")
+    add_each("b c")
+    for name in ["checkpoints/2-00000002.checkpoint", "log/2-00000002.segment"] {
+      write_file("db/{name}", "scribble\n")
+    }
+
+    expect refusal("restore 2:4").starts_with("commit 2:4 can't be restored: damaged")
+    outcome = run_command("db restore 1:1")
+    expect outcome.stderr
+      == "docket: warning: commit 2:4 can't be restored: damaged: log/2-00000002.segment fails its "
+        + "checksum at commit 2:2. Backed up commit 2:4 before leaving it\n"
+    expect outcome.exit_code == 0 and listed() == "a"
+    _ = docket("restore 2:4")
+    expect listed() == "a b c"
+  })
+}
+
 test "a calendar that's lost already doesn't stop a restore, which says so" with scenarios {
   with_hole(() => {
     // This many changes go into a checkpoint, and leave none in the manifest.
