@@ -138,6 +138,8 @@ The rest:
   has an answer. It takes no lock.
 - `rescue`'s list is in order of timeline and then number. A gap in the log doesn't show a second
   history. Two different commits of one name do, and so does a commit from before its timeline's restore.
+- A restore changes no hearing. So to work out the calendar that it leaves, a restore needs no earlier
+  restore's record, and the backup of one counts as a backup of its fork point.
 - If a restore lands while an undo is reading the history, the undo starts again on the new timeline.
 - An undo needs the current calendar, as any commit does. If the checkpoint is damaged, it refuses and
   says which commit to restore first, and so does a dry run.

@@ -302,6 +302,8 @@ Undoing:
 - In generated histories with killed commits, restores and backups, and with lost files, `rescue` lists
   the latest commit if it has a file, or a killed one on top of it. With no file lost, it lists exactly
   the end of each history.
+- In generated histories with the checkpoint and any backups and segments damaged, a restore saves the
+  calendar that it leaves exactly when the sound files and the manifest have all of its changes.
 - After a kill between the manifest's copies, either one can be damaged at any stage of a later command,
   while others commit, back up or restore. Acknowledged commits keep their calendars, restore points
   still work, and `verify` finds nothing.

@@ -45,13 +45,15 @@ fn Commit.check_rescue(self) {
 // Unlike `docket`, this allows warnings.
 fn succeed(arguments: Str) { expect run_command("db {arguments}").exit_code == 0 }
 
-// Damages the checkpoint, and returns whether the latest calendar can still be worked out. The
-// manifest has every change since the checkpoint, so any calendar from then on is enough.
-fn lose_checkpoint(head: Commit, restorable: [Commit]) -> Bool {
+// Damages the checkpoint, and returns whether the latest calendar surely can still be worked out.
+// The manifest has every change since the checkpoint, so its calendar or any later one is enough.
+fn lose_checkpoint(commits: [Commit], restorable: [Commit]) -> Bool {
   name = names_in("db/checkpoints")
   damage("db/checkpoints/{name}")
   number = name.cut('.').0.last_bytes(8).to_int() else panic("not a checkpoint's name")
-  restorable.any(commit => commit.timeline == head.timeline and commit.number >= number)
+  timeline = commits[commits.size - 1].timeline
+  enough = commits.filter(commit => commit.timeline == timeline and commit.number >= number)
+  restorable.any(commit => enough.any(other => other.listing == commit.listing))
 }
 
 // Returns the commits that have to be restorable afterward.
@@ -72,7 +74,7 @@ fn take_step(edit commits: List<Commit>, step: Step) -> List<Commit> {
     :restore(pick, loses_checkpoint) => {
       fork = commits[Int(pick) % commits.size]
       if kept.has(fork) {
-        if not loses_checkpoint or lose_checkpoint(head, kept) { kept.push(head) }
+        if not loses_checkpoint or lose_checkpoint(commits, kept) { kept.push(head) }
         succeed("restore {fork.name()}")
         first = Commit { ..fork, timeline: head.timeline + 1, number: fork.number + 1 }
         commits.push(first)

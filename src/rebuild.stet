@@ -1,6 +1,6 @@
 // Rebuilds the calendar at any commit, from a backup and the log. It changes no file.
 import io
-import ./calendar { Change, changes_add_up }
+import ./calendar { Calendar, Change, changes_add_up }
 import ./catalog { Catalog }
 import ./files { Fault }
 import ./history { CommitId, Stamp }
@@ -109,16 +109,46 @@ fn load_base(held: HeldFiles, target: CommitId) -> Snapshot {
 pub fn salvage(held: HeldFiles, state: Manifest) -> Snapshot? {
   require held.catalog.timelines.has(state.head.id)
 
-  for backup in held.catalog.bases(state.head.id) {
-    var image = snapshot.load(held.dir, :backup, backup) catch Fault(_) { continue }
-    if backup.id.number < state.checkpoint.id.number {
-      image = replay_log(held, image, state.checkpoint.id).image catch Fault(_) { return none }
-    }
+  // The backup of a restore has its fork point's calendar, so it may help from another branch too.
+  tree = held.catalog.timelines
+  bases = held.catalog.backups
+    .filter(backup => tree.is_ancestor(tree.before_restores(backup.id), state.head.id))
+    .sorted_by(backup => -tree.before_restores(backup.id).number)
 
-    return Snapshot { stamp: state.head, calendar: image.calendar.caught_up(state.recent) }
+  for backup in bases {
+    base = snapshot.load(held.dir, :backup, backup) catch Fault(_) { continue }
+    calendar = try redo_changes(held, base, tree.before_restores(state.checkpoint.id))
+    return Snapshot { stamp: state.head, calendar: calendar.caught_up(state.recent) }
   }
 
   none
+}
+
+// Makes whichever of the changes up to `target` the backup doesn't have yet, or returns none if the
+// log has lost one. Unlike a replay, it can do without the records of restores.
+fn redo_changes(held: HeldFiles, take base: Snapshot, target: CommitId) -> Calendar? {
+  tree = held.catalog.timelines
+  start = tree.before_restores(base.stamp.id).number
+  var reached = base.stamp, calendar = take base.calendar
+  for segment in held.catalog.segments {
+    if not held.catalog.needs(start, target, segment) { continue }
+    entries = segment.load(held.dir) catch Fault(_) { continue }
+    for entry in entries {
+      Record { id, parent, changes, .. } = entry.record
+      if id.number <= start or not tree.is_ancestor(id, target) { continue }
+      if not has_same_calendar(tree, parent, reached) { return none }
+      calendar = calendar.after(changes) catch _ { return none }
+      reached = entry.stamp()
+    }
+  }
+
+  if tree.before_restores(reached.id).number >= target.number { calendar } else { none }
+}
+
+// Whether these are one commit, or only restores come between them.
+fn has_same_calendar(tree: Timelines, one: Stamp, other: Stamp) -> Bool {
+  if one.id == other.id { return one == other }
+  tree.before_restores(one.id) == tree.before_restores(other.id)
 }
 
 fn replay_log(held: HeldFiles, take base: Snapshot, target: CommitId) -> Rebuilt {

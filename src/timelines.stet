@@ -65,6 +65,16 @@ pub spec fn Timelines.leads_to(self, later: CommitId, earlier: CommitId) -> Bool
   later == earlier or (@parent(later) is some(parent) and @leads_to(parent, earlier))
 }
 
+// The last commit in this one's ancestry that isn't a restore. A restore changes no hearing, so the
+// two have the same calendar.
+pub fn Timelines.before_restores(self, commit: CommitId) -> CommitId {
+  require @has(commit)
+
+  var at = commit
+  while @all[at.timeline - 1].fork is some(fork) and fork.number == at.number - 1 { at = fork }
+  at
+}
+
 // Adds a commit to the current timeline, and returns it.
 pub fn Timelines.advance(edit self) -> CommitId {
   claim result == @head() and not (old self).has(result) and @has(result)
