@@ -278,3 +278,16 @@ test "a prune doesn't rely on a backup that the manifest loses meanwhile" with s
     expect listed() == "a"
   })
 }
+
+test "nightly thinning frees the log" with scenarios {
+  with_store(() => {
+    for night in 1..=40 {
+      add_with_backups("h{night}")
+      _ = docket("prune --keep-commits 5 --keep-backups 2")
+    }
+
+    expect backed_up() == "1:36 1:39 1:40"
+    expect names_in("db/log").words().count() == 4
+    expect listed("list --at 1:36").words().count() == 36
+  })
+}
