@@ -134,3 +134,29 @@ test "so it is in long histories" with scenarios {
 
   check_history(each(1, 250), steps)
 }
+
+// The same work every day, and a prune every night.
+data Routine { commits: Few, backups: Few, window: Window, newest: Few?, marks_first_day: Bool }
+
+test "with regular commits, backups and prunes, the log stops growing" (routine: Routine)
+    with scenarios {
+  set_time_limit(120s)
+  thinning = if routine.newest is some(newest) { " --keep-backups {newest}" } else { "" }
+
+  // The segments of two windows and two days, however long it goes on.
+  enough = 2 * routine.window + 2 * routine.commits * routine.backups
+  with_store(() => {
+    var made = 0
+    while made < 2 * enough {
+      for _ in 0..routine.backups {
+        _ = docket("apply", "commit\n".repeat(routine.commits))
+        if made == 0 and routine.marks_first_day { _ = docket("mark first") }
+        _ = docket("backup")
+        made += routine.commits
+      }
+
+      _ = succeed("prune --keep-commits {routine.window}{thinning}")
+      expect driver.names_in("db/log").words().count() <= enough
+    }
+  })
+}
