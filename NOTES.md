@@ -1,11 +1,6 @@
 # Notes
 
 ## Open questions about the spec
-- **Should `--keep-backups` remove a backup that nothing can stand in for?** The ticket clears out all
-  between the oldest and the N newest, since a restore can start earlier and replay more. That fails if
-  the log before a backup is pruned, missing or damaged, or no earlier backup in its ancestry is intact,
-  and an old named restore point is often such a case. Today rule 6 wins, so that backup stays, with a
-  warning, and the prune still exits with 0. So does a damaged one, in case it can be repaired.
 - **Does a killed commit hide the one that it was made on, from `rescue`'s list?** If 1:5 is killed
   once its record is written, the backups and the log are just as if it had been acknowledged. Today
   the list has 1:5, and not the latest commit, 1:4, which `rescue 1:4` still prints. Rule 15 is taken
@@ -35,6 +30,8 @@
     whose files are sound.
 16. Whenever one copy of the manifest is damaged, even during a command, no acknowledged commit is lost
     or swapped for another, and no prune removes what a retained restore point needs.
+17. With regular commits, backups and prunes, the log doesn't grow without end, with or without
+    `--keep-backups`.
 
 ## Other rules
 The owner has settled these:
@@ -83,9 +80,15 @@ The owner has settled these:
   ancestry, or is 1:0 or a restore, and a range that runs backwards. It also refuses if the commit
   before the earliest can't be restored, or the log from there on has a gap, damage or records from the
   wrong branch, even where a later backup covers that.
-- Of the backups that a prune would otherwise keep, `--keep-backups N` keeps the oldest and the N newest,
-  in the order of `status`, and clears out the surplus between them. N is a whole number, at least 1,
-  and anything else exits with 2. Each backup that goes has a `removed` line, and counts as pruned.
+- Of the backups that a prune would otherwise keep, `--keep-backups N` keeps the oldest, the N newest
+  and the oldest of a recent commit, in the order of `status`, and clears out the surplus among the rest.
+  N is a whole number, at least 1, and anything else exits with 2. Each backup that goes has a `removed`
+  line, and counts as pruned.
+- A commit is recent if it's among the last `--keep-commits` that lead to the latest, counting that one.
+  The oldest backup of one stays without a warning, even if it's damaged. It may be the oldest of all
+  or one of the newest, or there may be none.
+- Any other backup that nothing can stand in for stays, with a warning, and the prune still exits with 0.
+  So does a damaged one, in case it can be repaired.
 
 The rest:
 - A hearing's id, room and title are any text that isn't blank and has no control characters. So is
@@ -132,7 +135,8 @@ The rest:
   be restorable.
 - For `--keep-backups`, a backup is surplus if its commit can be restored without it, from the backups
   and the log that stay. A file that's damaged, missing or unreadable is no help with that, but such a
-  backup still counts as the oldest or one of the newest.
+  backup still counts as the oldest or one of the newest. Every prune warns that it isn't relying on a
+  damaged backup, even the oldest of a recent commit.
 - `rescue` reads every backup and segment that has a name the store would give it. It warns of each
   that's damaged, unreadable or holds another commit than its name says, and still exits with 0 if it
   has an answer. It takes no lock.

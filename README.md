@@ -90,8 +90,10 @@ With a million hearings, undoing a commit of 5,000 changes that 1,200 others hav
 ## Thinning out backups
 
 A prune that retains many commits also keeps every backup taken along the way. With `--keep-backups N`,
-the oldest of those and the N newest stay, in the order that `status` lists them, and the surplus
-between them goes. N is at least 1. The option works alone or with the other two.
+the oldest of those and the N newest stay, in the order that `status` lists them. So does the oldest
+backup of a recent commit, even if it's damaged. A commit is recent if it's among the last
+`--keep-commits` that lead to the latest, counting that one. The surplus among the rest goes. N is at
+least 1. The option works alone or with the other two.
 
 ```sh
 docket court prune --keep-commits 3000 --keep-backups 2
@@ -99,11 +101,13 @@ docket court prune --keep-commits 3000 --keep-backups 2
 
 It removes nothing but backups, and every commit that could be restored without the option still can.
 A restore of an older commit starts from an earlier backup, so it takes longer and depends on more of
-the log. Later prunes keep that log for as long as they retain the commit.
+the log. Later prunes keep that log for as long as they retain the commit. In time the oldest backup
+of a recent commit takes over from the oldest, and the log before it goes. With regular backups and
+prunes, that leaves the log of up to about twice `--keep-commits` commits.
 
-So a backup is only surplus if its commit can be restored from an earlier one. It stays, with a warning,
+A backup is only surplus if its commit can be restored from an earlier one. It stays, with a warning,
 if the log before it is pruned, missing or damaged, or no earlier backup in its ancestry is intact. An
-old restore point or another timeline can therefore leave you with more than N + 1.
+old restore point or another timeline can therefore leave you with more than N + 2.
 
 To find that out, the prune reads the whole log, while others go on committing. With 50,000 hearings,
 3,000 commits and 31 backups, it takes about 0.3 s in all. With a million hearings, the option adds
@@ -238,11 +242,12 @@ Pruning:
   `--keep-backups` thins out. It removes no file that the new manifest lists. That it finds every intact
   backup, that the manifest lists the whole log, that it removes what's left over, and its defaults of
   1,000 commits and 3 timelines, are only tested.
-- `--keep-backups` removes nothing more than backups between the oldest and the N newest. Call a commit
-  "in reach" if it has a backup in its ancestry and all of the log from there, in files that the prune
-  has just read and found sound. Every commit that's in reach without the option stays so, and a backup
-  goes only if its commit is in reach afterward. Finding every sound file, checking that they belong to
-  one history, and that all of the surplus goes, are only tested.
+- `--keep-backups` removes nothing more than backups between the oldest and the N newest, and never the
+  oldest backup of a recent commit. Call a commit "in reach" if it has a backup in its ancestry and all
+  of the log from there, in files that the prune has just read and found sound. Every commit that's in
+  reach without the option stays so, and a backup goes only if its commit is in reach afterward. Finding
+  every sound file, checking that they belong to one history, and that all of the surplus goes, are only
+  tested.
 
 Undoing:
 - A range passes an undo's check exactly when it runs forward in the latest commit's ancestry, and has
@@ -288,8 +293,10 @@ Undoing:
 - In generated histories that lose and damage files, no command puts a further commit out of reach,
   apart from those that a prune doesn't retain.
 - In generated histories, with or without damage, `--keep-backups` removes exactly those backups in
-  between whose commits can be restored without them, and leaves the same calendar at every commit as
-  the same prune without it.
+  between whose commits can be restored without them, apart from the oldest of a recent commit. It
+  leaves the same calendar at every commit as the same prune without it.
+- In generated routines of commits, backups and prunes, with or without `--keep-backups`, the log stops
+  growing.
 - One bad segment hides only its own commits from `log`, and stops no commit. If it's the latest, the
   next commit warns exactly when it can't be restored. The exception is one from another store that
   shows a commit the manifest doesn't know, which stops every command until it's moved away.

@@ -91,8 +91,10 @@ data Logging {
 
 data Pruning {
   keep_commits: retention.Count = 1000,  // retain this many of each timeline's latest commits
-  keep_timelines: retention.Count = 3,  // do that for this many of the newest timelines
-  keep_backups: retention.Count?,  // clear out surplus backups between the oldest and the N newest
+  keep_timelines: retention.Count = 3,   // do that for this many of the newest timelines
+  // clear out surplus backups, but keep the oldest, the oldest of a recent commit (one of the last
+  // --keep-commits) and the N newest
+  keep_backups: retention.Count?,
 }
 
 data Undoing {

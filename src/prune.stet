@@ -26,8 +26,11 @@ pub fn run(dir: Path, policy: Policy, keep_backups: Count?) -> List<Text> {
     any retention.pruned(catalog, used, _) returned kept {
       identical(catalog, turn.state.catalog) and used == policy and match keep_backups {
         none => identical(next.catalog, kept)
-        some(newest) => any thinning.thinned(from, count, _, _) returned thinner {
-          identical(from, kept) and count == newest and identical(next.catalog, thinner)
+        some(newest) => any thinning.thinned(from, commits, count, _, _) returned thinner {
+          identical(from, kept)
+            and commits == policy.commits
+            and count == newest
+            and identical(next.catalog, thinner)
         }
       }
     }
@@ -44,7 +47,7 @@ pub fn run(dir: Path, policy: Policy, keep_backups: Count?) -> List<Text> {
   }
 
   // Nor does it thin out backups on the strength of a file that it hasn't just read.
-  claim before thinning.thinned(_, _, intact, sound) {
+  claim before thinning.thinned(_, _, _, intact, sound) {
     (every backup in intact { was_read(backup) })
       and every segment in sound { segment_was_read(segment) }
   }
@@ -59,8 +62,8 @@ pub fn run(dir: Path, policy: Policy, keep_backups: Count?) -> List<Text> {
   freshness.check(dir, turn.state)
   state.catalog = retention.pruned(state.catalog, policy, intact)
   if keep_backups is some(newest) {
-    state.catalog = thinning.thinned(state.catalog, newest, intact, sound)
-    for backup in thinning.between(state.catalog.backups, newest) {
+    state.catalog = thinning.thinned(state.catalog, policy.commits, newest, intact, sound)
+    for backup in thinning.candidates(state.catalog, policy.commits, newest) {
       io.print_error(
         "docket: warning: keeping the backup of {backup.id}, since that commit can't be restored "
           + "from an earlier one"

@@ -123,6 +123,7 @@ test "the number of backups has to be a whole number, at least 1" with scenarios
     outcome = run_command("db prune --keep-backups {each("0", "-1", "1.5", "two", "''", "")}")
     expect outcome.exit_code == 2 and outcome.stdout == "" and all_files() == before
     expect docket("prune --help").contains("--keep-backups N")
+    expect docket("prune --help").contains("the oldest of a recent commit")
   })
 }
 
@@ -153,10 +154,15 @@ test "a backup stays if the log before it is pruned, now or earlier" with scenar
   with_store(() => {
     add_with_backups("a")
     _ = docket("mark monday")
-    add_with_backups("b c d e")
-    if each(true, false) { _ = docket("prune --keep-commits 3") }
-    outcome = run_command("db prune --keep-commits 3 --keep-backups 1")
-    expect outcome.exit_code == 0 and outcome.stderr == keeping("1:3")
+    add_with_backups("b c")
+    add_each("d")
+    add_with_backups("e")
+
+    // With 3, it's the oldest backup of a recent commit, which needs no excuse.
+    (window, warning) = each((2, keeping("1:3")), (3, ""))
+    if each(true, false) { _ = docket("prune --keep-commits {window}") }
+    outcome = run_command("db prune --keep-commits {window} --keep-backups 1")
+    expect outcome.exit_code == 0 and outcome.stderr == warning
     expect backed_up() == "1:1 1:3 1:5"
     expect listed("list --at monday") == "a" and listed("list --at 1:4") == "a b c d"
   })
@@ -276,6 +282,48 @@ test "a prune doesn't rely on a backup that the manifest loses meanwhile" with s
     _ = docket("cancel a")
     _ = docket("restore keep")
     expect listed() == "a"
+  })
+}
+
+test "the oldest backup of a recent commit stays, until it can take over from the oldest"
+    with scenarios {
+  with_store(262_144, () => {
+    script = """
+      add CV-101 2027-03-01T09:30 4B 'Ames v. Birch'
+      commit
+      add CR-207 2027-03-01T11:00 2A 'State v. Doe'
+      commit
+      """
+    expect docket("apply", script) == "committed 1:1\ncommitted 1:2\n"
+    expect docket("backup") == "backed up commit 1:2\n"
+    expect docket("move CV-101 2027-03-08T10:00") == "committed 1:3\n"
+    expect docket("backup") == "backed up commit 1:3\n"
+    expect docket("prune --keep-commits 3 --keep-backups 1") == "pruned 0 files\n"
+    expect docket("cancel CR-207") == "committed 1:4\n"
+    expect docket("prune --keep-commits 3 --keep-backups 1")
+      == "removed log/1-00000001.segment\nremoved backups/1-00000000.backup\npruned 2 files\n"
+  })
+}
+
+test "it stays even if it's damaged, and the next one doesn't stay in its place" with scenarios {
+  with_store(() => {
+    add_each("a b")
+    add_with_backups("c d e")
+    damage("db/backups/1-00000003.backup")
+    outcome = run_command("db prune --keep-commits 4 --keep-backups 1")
+    expect outcome.exit_code == 0 and backed_up() == "1:0 1:3 1:5"
+    expect outcome.stderr.lines() is [only] and only.contains("not relying on a backup")
+  })
+}
+
+test "a commit on a branch that was left isn't recent" with scenarios {
+  with_store(() => {
+    add_each("a b")
+    add_with_backups("c")
+    _ = docket("restore 1:2")
+    add_with_backups("d e f")
+    _ = docket("prune --keep-commits 5 --keep-backups 1")
+    expect backed_up() == "1:0 2:4 2:6"
   })
 }
 

@@ -21,14 +21,33 @@ spec fn is_in_reach(tree: Timelines, bases: [Stamp], log: [Segment], target: Com
   }
 }
 
-// The backups between the oldest and the `newest` newest.
-pub fn between(backups: [Stamp], newest: Count) -> [Stamp] {
-  if backups.size > newest { backups[1..backups.size - newest] } else { [] }
+// Whether it's among the last `commits` commits that lead to the latest, counting that one.
+spec fn is_recent(tree: Timelines, commits: Count, commit: CommitId) -> Bool {
+  tree.leads_to(tree.head(), commit) and tree.head().number - commit.number < commits
+}
+
+// The backups between the oldest and the `newest` newest, apart from the oldest of a recent commit.
+// That one is next to take over from the oldest, and until one does, none of the log can go.
+pub fn candidates(catalog: Catalog, commits: Count, newest: Count) -> List<Stamp> {
+  (backups, head) = (catalog.backups, catalog.timelines.head())
+  if backups.size <= newest { return [] }
+
+  oldest_recent = backups.first_where(backup => {
+    backup.id.number > head.number - commits and catalog.timelines.is_ancestor(backup.id, head)
+  })
+
+  backups[1..backups.size - newest].filter(backup => backup != oldest_recent)
 }
 
 // Returns the catalog without the surplus among those backups. `intact` and `sound` list the
 // backups and the segments that a restore can rely on.
-pub fn thinned(catalog: Catalog, newest: Count, intact: [Stamp], sound: [Segment]) -> Catalog {
+pub fn thinned(
+  catalog: Catalog,
+  commits: Count,
+  newest: Count,
+  intact: [Stamp],
+  sound: [Segment],
+) -> Catalog {
   claim identical(result, Catalog { ..catalog, backups: result.backups })
   claim every backup in result.backups { catalog.backups.has(backup) }
 
@@ -36,6 +55,15 @@ pub fn thinned(catalog: Catalog, newest: Count, intact: [Stamp], sound: [Segment
   claim every backup in catalog.backups {
     result.backups.has(backup)
       or any at in 1..catalog.backups.size - newest { catalog.backups[at] == backup }
+  }
+
+  // The oldest backup of a recent commit stays, whether or not it's intact.
+  claim every at, backup in catalog.backups {
+    if is_recent(catalog.timelines, commits, backup.id) and every older in catalog.backups[..at] {
+      not is_recent(catalog.timelines, commits, older.id)
+    } {
+      result.backups.has(backup)
+    }
   }
 
   // No commit goes out of reach, and even a damaged backup only goes if its commit is in reach.
@@ -56,7 +84,7 @@ pub fn thinned(catalog: Catalog, newest: Count, intact: [Stamp], sound: [Segment
   log = catalog.segments.filter(segment => sound.has(segment))
   var backups = copy catalog.backups, bases = backups.filter(backup => intact.has(backup))
   spec at_first = bases
-  for backup in between(catalog.backups, newest) {
+  for backup in candidates(catalog, commits, newest) {
     invariant every base in bases { backups.has(base) and intact.has(base) }
     invariant every listed in catalog.backups {
       backups.has(listed) or is_in_reach(tree, bases, log, listed.id)

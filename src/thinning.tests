@@ -60,16 +60,41 @@ fn data_files() -> Map<Text, List<u8>> {
   found
 }
 
-fn check_prune(commits: [Text], options: Str, newest: Few) {
+// The last `count` commits that lead to the latest, by following the forks that `status` gives.
+fn recent_commits(count: Int) -> List<Text> {
+  status = docket("status")
+  latest = status.words().get(2) else panic("no latest commit")
+  var at = CommitId.read(latest) else panic("not a commit"), recent: List<Text> = ["{at}"]
+  while recent.size < count and at.number > 0 {
+    parent = CommitId { ..at, number: at.number - 1 }
+    fork = status.cut_text("timeline {at.timeline}: forked from ").1.map(rest => rest.cut(',').0)
+    at = if fork is some(name) and CommitId.read(name) is some(id) and id.number == parent.number {
+      id
+    } else {
+      parent
+    }
+
+    recent.push("{at}")
+  }
+
+  recent
+}
+
+fn check_prune(commits: [Text], options: Str, window: Int, newest: Few) {
   before = all_files()
   _ = succeed("prune {options}")
   (kept, seen) = (backed_up().words().map(word => "{word}"), history_seen(commits))
   var expected = data_files(), staying = List<Text>()
+  var excused = List<Text>()
+  recent = recent_commits(window)
+  oldest_recent = kept.find_where(backup => recent.has(backup))
   for at, backup in kept {
-    if 0 < at < kept.size - newest and is_surplus(backup) {
+    may_go = 0 < at < kept.size - newest and at != oldest_recent
+    if may_go and is_surplus(backup) {
       _ = expected.swap_remove(path_of(backup))
     } else {
       staying.push(backup)
+      if may_go { excused.push(backup) }
     }
   }
 
@@ -77,8 +102,13 @@ fn check_prune(commits: [Text], options: Str, newest: Few) {
   gone = data_files().keys().filter(path => not expected.has(path))
   lines = gone.map(path => "removed {path.trim_prefix("db/")}")
   total = "pruned {gone.size.with_noun("file", "files")}"
-  printed = succeed("prune {options} --keep-backups {newest}")
-  expect printed.lines().sorted().join("\n") == (lines + [total]).sorted().join("\n")
+  outcome = run_command("db prune {options} --keep-backups {newest}")
+  warnings = outcome.stderr.lines()
+  warned_of = warnings.filter_map(
+    line => line.cut_text("keeping the backup of ").1.map(rest => rest.cut(',').0)
+  )
+  expect outcome.exit_code == 0 and warned_of.join(" ") == excused.join(" ")
+  expect outcome.stdout.lines().sorted().join("\n") == (lines + [total]).sorted().join("\n")
   expect data_files() == expected and backed_up() == staying.join(" ")
   expect history_seen(commits) == seen
 }
@@ -100,14 +130,18 @@ fn check_history(segment_bytes: Int, steps: [Step]) {
         :lose(pick) | :damage(pick) => if pick_file(pick) is some(path) {
           if step is :lose(_) { remove_file(path) } else { damage(path) }
         }
-        :prune(window, timelines, newest) =>
-          check_prune(commits, "--keep-commits {window} --keep-timelines {timelines}", newest)
+        :prune(window, timelines, newest) => check_prune(
+          commits,
+          "--keep-commits {window} --keep-timelines {timelines}",
+          window,
+          newest,
+        )
       }
 
       commits.push_unique(docket("status").words().get(2) else panic("no latest commit"))
     }
 
-    check_prune(commits, "", 1)
+    check_prune(commits, "", 1000, 1)
   })
 }
 
