@@ -41,7 +41,8 @@ claim never uses files except [
 // Only `init` saves a manifest without having read the one that it replaces.
 claim never uses manifest.Manifest.write except [manifest.Turn.save, store.create]
 
-// Only `init` writes a backup straight under its name.
+// Only `init` writes a backup straight under its name. The rest get theirs in a checked turn.
+claim never uses snapshot.Pending.put_in_place except [backup.add]
 claim never uses snapshot.Snapshot.save except [store.create, store.save_with_checkpoint]
 
 // A command that reads first, and takes its turn later, checks that the manifest hasn't fallen back

@@ -71,6 +71,12 @@ pub type HeldFiles {
 
 // Pruning holds the files alone. Take this before the manifest's lock.
 pub fn hold_files(take dir: Path, alone: Bool = false) -> HeldFiles {
+  claim if succeeds {
+    last read_manifest returned state
+      and result.head == state.head
+      and identical(result.catalog, state.catalog)
+  }
+
   _ = read_manifest(dir)  // Locking would create the file, even in a folder that isn't a store.
   lock = io.lock("{dir}/{files_lock}", shared: not alone)
   state = read_manifest(dir)  // A prune may have finished while this was waiting.
@@ -81,6 +87,15 @@ pub fn hold_files(take dir: Path, alone: Bool = false) -> HeldFiles {
 // as the commit `seen`.
 pub fn HeldFiles.refresh(edit self, seen: Stamp) {
   claim if succeeds { @catalog.timelines.has(seen.id) }
+  claim if succeeds {
+    every backup in old @catalog.backups { @catalog.backups.has(backup) }
+  }
+
+  claim if succeeds {
+    any Manifest.check_still_has(state, _, commit) returned _ {
+      commit == old @head and @head == state.head and identical(@catalog, state.catalog)
+    }
+  }
 
   state = read_manifest(@dir)
   @check_kept_by(state)
