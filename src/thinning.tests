@@ -169,22 +169,25 @@ test "so it is in long histories" with scenarios {
   check_history(each(1, 250), steps)
 }
 
+type FirstDay = ordinary | marked | restored
+
 // The same work every day, and a prune every night.
-data Routine { commits: Few, backups: Few, window: Window, newest: Few?, marks_first_day: Bool }
+data Routine { commits: Few, backups: Few, window: Window, newest: Few?, first_day: FirstDay }
 
 test "with regular commits, backups and prunes, the log stops growing" (routine: Routine)
     with scenarios {
   set_time_limit(120s)
   thinning = if routine.newest is some(newest) { " --keep-backups {newest}" } else { "" }
 
-  // The segments of two windows and two days, however long it goes on.
-  enough = 2 * routine.window + 2 * routine.commits * routine.backups
+  // The segments of two windows and two days, and a restore's, however long it goes on.
+  enough = 2 * routine.window + 2 * routine.commits * routine.backups + 1
   with_store(() => {
     var made = 0
     while made < 2 * enough {
       for _ in 0..routine.backups {
         _ = docket("apply", "commit\n".repeat(routine.commits))
-        if made == 0 and routine.marks_first_day { _ = docket("mark first") }
+        if made == 0 and routine.first_day is :marked { _ = docket("mark first") }
+        if made == 0 and routine.first_day is :restored { _ = docket("restore 1:1") }
         _ = docket("backup")
         made += routine.commits
       }
