@@ -5,6 +5,11 @@
   once its record is written, the backups and the log are just as if it had been acknowledged. Today
   the list has 1:5, and not the latest commit, 1:4, which `rescue 1:4` still prints. Rule 15 is taken
   to allow that, since the only other way is to list every highest commit's parent too.
+- **Should `--keep-backups` spare a recent backup for the older retained timelines too?** Only the
+  latest commit's ancestry counts as recent. With a restore every day or two, the older timelines still
+  need the oldest backup's log when the spared backup stops being recent, so it's thinned out before it
+  can take over. The log then grows until the restores stop, or a prune has `--keep-timelines 1`. Today
+  that's left as the ticket has it, since rule 17 doesn't mention restores.
 
 ## Rules that must always hold
 1. A commit that was acknowledged is never lost, whenever the program is killed or the power fails.

@@ -103,7 +103,8 @@ It removes nothing but backups, and every commit that could be restored without 
 A restore of an older commit starts from an earlier backup, so it takes longer and depends on more of
 the log. Later prunes keep that log for as long as they retain the commit. In time the oldest backup
 of a recent commit takes over from the oldest, and the log before it goes. With regular backups and
-prunes, that leaves the log of up to about twice `--keep-commits` commits.
+prunes, that leaves the log of up to about twice `--keep-commits` commits. A restore every day or two
+can stop that, as NOTES.md explains.
 
 A backup is only surplus if its commit can be restored from an earlier one. It stays, with a warning,
 if the log before it is pruned, missing or damaged, or no earlier backup in its ancestry is intact. An
@@ -216,10 +217,10 @@ The manifest:
   date, except by `prune`.
 - A commit, a backup or a restore has its record or its copy on the disk before it saves the manifest.
   A prune saves the manifest before it removes a file.
-- A backup takes its name only in a turn whose manifest has passed the check that it still has that very
-  commit. A backup, a restore, a mark, an undo and a prune each make the same check for the latest
-  commit that they read at first. What the check finds is only tested. None of them goes on unless
-  every backup that was listed then still is.
+- After `init`, a backup takes its name only in a turn whose manifest has passed the check that it still
+  has that very commit. Before they save anything in the manifest, a backup, a restore, a mark, an undo
+  and a prune each make the same check for the commit that was the latest when they began to hold the
+  files. Every backup that was listed then has to be listed still. What the check finds is only tested.
 - A command only uses a manifest that has passed the check for being out of date. For a prune, that
   check can't skip an unreadable file. What the check finds is only tested.
 
@@ -268,6 +269,8 @@ Undoing:
   manifest that was read under it.
 - Rebuilding a calendar, printing the log and adding a backup each take a `HeldFiles`, which owns the
   lock that holds off a prune. That the two locks keep other commands out is only tested.
+- Only a plain commit and `unmark` take a turn without a `HeldFiles`, which checks the turn's manifest
+  against the one that it read.
 - Files are written only by the functions listed in src/main.stet, and removed only by pruning and
   by the tidying of old checkpoints.
 - `rescue` only reads files, and never loads a manifest.

@@ -1,5 +1,8 @@
 # Reviews
 
+Bugs 1, 2, 5 and 6 have since been fixed, and a nightly `prune --keep-backups` now frees the log. A backup
+makes one more rename than it did, so it takes `when=4` to kill it between the manifest's copies.
+
 ## 2027-01-07, at 73bad45
 
 I tried these with the built program:
