@@ -118,7 +118,7 @@ The rest:
   every command until it's readable or removed, since it may be the newer copy.
 - A kill between the two saves leaves its work in just one copy. If that copy is damaged while a backup,
   a restore, a mark, an undo, a prune or `verify` is under way, and a commit or a backup that the command
-  had read of is lost with it, the command refuses, and can be run again.
+  had found listed is lost with it, the command refuses, and can be run again.
 - A backup is written under a name that has `.pending-` in it, and takes its own only as it's listed.
   The next prune removes one that a killed, failed or refused backup has left.
 - If the two copies are at different commits, the newer has to include the other's, and its own has
