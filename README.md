@@ -102,9 +102,9 @@ docket court prune --keep-commits 3000 --keep-backups 2
 It removes nothing but backups, and every commit that could be restored without the option still can.
 A restore of an older commit starts from an earlier backup, so it takes longer and depends on more of
 the log. Later prunes keep that log for as long as they retain the commit. In time the oldest backup
-of a recent commit takes over from the oldest, and the log before it goes. With regular backups and
-prunes, that leaves the log of up to about twice `--keep-commits` commits. A restore every day or two
-can stop that, as NOTES.md explains.
+of a recent commit takes over from the oldest, and the log before it goes. With a backup and a prune
+each night, that leaves the log of up to about twice `--keep-commits` commits, plus a day or two's. A
+restore every day or two can stop that, as NOTES.md explains.
 
 A backup is only surplus if its commit can be restored from an earlier one. It stays, with a warning,
 if the log before it is pruned, missing or damaged, or no earlier backup in its ancestry is intact. An
@@ -310,8 +310,8 @@ Undoing:
 - In generated histories, with or without damage, `rescue` gives each commit's own calendar or refuses,
   and it reaches every commit that a restore does. Its script reads back as the same calendar.
 - In generated histories with killed commits, restores and backups, and with lost files, `rescue` lists
-  the latest commit if it has a file, or a killed one on top of it. With no file lost, it lists exactly
-  the end of each history.
+  the latest commit if it has a file, unless a killed one is on top of it. With no file lost, it lists
+  exactly the end of each history.
 - In generated histories with the checkpoint and any backups and segments damaged, a restore saves the
   calendar that it leaves exactly when the sound files and the manifest have all of its changes.
 - After a kill between the manifest's copies, either one can be damaged at any stage of a later command,
