@@ -87,6 +87,42 @@ test "restoring the latest commit repairs a damaged calendar" with scenarios {
   })
 }
 
+test "a named commit is restored after a bad import, though the log and checkpoint are damaged"
+    with scenarios {
+  with_store(() => {
+    script = """
+      add CV-101 2027-03-01T09:30 4B 'Ames v. Birch'
+      add CR-207 2027-03-01T11:00 2A 'State v. Doe'
+      commit
+      move CV-101 2027-03-08T10:00 3A
+      commit 'bulk import'
+      cancel CR-207
+      move CV-101 2027-02-30T10:00
+      commit
+      """
+    imported = run_command("db apply", input: script)
+    expect imported.exit_code == 1 and imported.stdout == "committed 1:1\ncommitted 1:2\n"
+    expect imported.stderr.contains("line 7")
+    expect docket("mark before-import 1:1") == "marked 1:1 as before-import\n"
+
+    for name in ["log/1-00000002.segment", "checkpoints/1-00000000.checkpoint"] {
+      write_file("db/{name}", "scribble scribble scribble scribble\n")
+    }
+
+    expect refusal("restore 1:2").contains("damaged")
+    restored = run_command("db restore before-import")
+    expect restored.stdout == "restored 1:1 as commit 2:2, leaving timeline 1 at 1:2\n"
+    expect restored.exit_code == 0 and restored.stderr.contains("Backed up commit 1:2")
+    expect docket("list --at 1:2")
+      == "2027-03-01T11:00\t2A\tCR-207\tState v. Doe\n2027-03-08T10:00\t3A\tCV-101\tAmes v. Birch\n"
+
+    verified = run_command("db verify")
+    expect verified.stdout == "damaged: log/1-00000002.segment fails its checksum at commit 1:2\n"
+    expect verified.exit_code == 1 and verified.stderr.contains("problem")
+    expect docket("unmark before-import") == "unmarked before-import\n"
+  })
+}
+
 test "commits and readers go on while a restore is rebuilding" with scenarios {
   with_store(() => {
     add_each("a b")
