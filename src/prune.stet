@@ -9,6 +9,7 @@ import ./segments { Segment }
 import ./snapshot
 import ./store { HeldFiles }
 import ./thinning
+import ./warnings { warn }
 
 // Returns the paths that it removed, relative to the store.
 pub fn run(dir: Path, policy: Policy, keep_backups: Count?) -> List<Text> {
@@ -64,8 +65,8 @@ pub fn run(dir: Path, policy: Policy, keep_backups: Count?) -> List<Text> {
   if keep_backups is some(newest) {
     state.catalog = thinning.thinned(state.catalog, policy.commits, newest, intact, sound)
     for backup in thinning.candidates(state.catalog, policy.commits, newest) {
-      io.print_error(
-        "docket: warning: keeping the backup of {backup.id}, since that commit can't be restored "
+      warn(
+        "keeping the backup of {backup.id}, since that commit can't be restored "
           + "from an earlier one"
       )
     }
@@ -106,7 +107,7 @@ fn is_intact(dir: Path, backup: Stamp) -> Bool {
   claim if result { was_read(backup) }
 
   _ = snapshot.load(dir, :backup, backup) catch e {
-    io.print_error("docket: warning: not relying on a backup: {e}")
+    warn("not relying on a backup: {e}")
     return false
   }
 

@@ -1,5 +1,4 @@
 // Rebuilds the calendar at any commit, from a backup and the log. It changes no file.
-import io
 import ./calendar { Calendar, Change, changes_add_up }
 import ./catalog { Catalog }
 import ./files { Fault }
@@ -9,6 +8,7 @@ import ./segments { Entry, Record, Segment }
 import ./snapshot { Snapshot }
 import ./store { HeldFiles }
 import ./timelines { Timelines, ancestry_is_a_line }
+import ./warnings { warn }
 
 pub data Refusal { target: CommitId, fault: Fault }
 
@@ -95,7 +95,7 @@ fn load_base(held: HeldFiles, target: CommitId) -> Snapshot {
 
   for backup in held.catalog.bases(target) {
     return snapshot.load(held.dir, :backup, backup) catch e {
-      io.print_error("docket: warning: passed over a backup: {e}")
+      warn("passed over a backup: {e}")
       continue
     }
   }

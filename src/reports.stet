@@ -6,6 +6,7 @@ import ./history { CommitId }
 import ./script
 import ./segments { Record }
 import ./store { HeldFiles }
+import ./warnings { warn }
 
 pub fn status(catalog: Catalog) -> Text {
   var text = "latest commit {catalog.timelines.head()}\n"
@@ -36,7 +37,7 @@ pub fn print_log(held: HeldFiles, tip: CommitId, shows_changes: Bool) {
     print => for segment in catalog.segments {
       if not catalog.needs(0, tip, segment) { continue }
       entries = segment.load(held.dir) catch e {
-        io.print_error("docket: warning: {e}")
+        warn("{e}")
         is_complete = false
         continue
       }

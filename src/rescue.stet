@@ -5,6 +5,7 @@ import ./history { CommitId, Number, Stamp }
 import ./rebuild { Rebuilt }
 import ./segments { Entry }
 import ./snapshot
+import ./warnings { warn }
 
 // Where a commit's record is, and what it was committed on.
 data Link { file: FileId, parent: Stamp }
@@ -18,8 +19,6 @@ fn Survey.commits(self) -> List<Stamp> { @backups.keys() + @records.keys() }
 fn Survey.file_with(self, commit: Stamp) -> FileId {
   @records.get(commit)?.file else @backups[commit]
 }
-
-fn warn(problem: Str) { io.print_error("docket: warning: {problem}") }
 
 fn survey(dir: Path) -> Survey {
   var found = Survey {}

@@ -11,6 +11,7 @@ import ./rebuild
 import ./segments { Record }
 import ./snapshot { Snapshot }
 import ./store { HeldFiles }
+import ./warnings { warn }
 
 // `left` was the latest commit before the restore, and `head` is the new timeline's first.
 pub data Restored { fork: CommitId, left: CommitId, head: CommitId }
@@ -61,7 +62,7 @@ fn secure_latest(edit held: HeldFiles, fork: Stamp) -> Secured {
       state = store.read_manifest(held.dir)
       held.refresh(state.head)
       rebuild.salvage(held, state) else {
-        io.print_error("docket: warning: {hole}, and its calendar is lost too: {unreadable.fault}")
+        warn("{hole}, and its calendar is lost too: {unreadable.fault}")
         return :lost(unreadable.head)
       }
     }
@@ -70,7 +71,7 @@ fn secure_latest(edit held: HeldFiles, fork: Stamp) -> Secured {
     if latest.stamp.id.timeline != head.id.timeline { return :restorable(fork) }
 
     backup.add(held, latest)
-    io.print_error("docket: warning: {hole}. Backed up commit {latest.stamp.id} before leaving it")
+    warn("{hole}. Backed up commit {latest.stamp.id} before leaving it")
     return :restorable(latest.stamp)
   }
 

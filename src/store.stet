@@ -9,6 +9,7 @@ import ./history { CommitId, Stamp }
 import ./manifest { Manifest, SegmentBytes, Turn }
 import ./segments { Record, Segment }
 import ./snapshot { Snapshot }
+import ./warnings { warn }
 
 // The manifest is rewritten at every commit, so it carries at most this many changes before they
 // go into a new checkpoint.
@@ -280,7 +281,7 @@ fn open_segment(dir: Path, state: Manifest) -> Segment? {
   if segment.last_stamp() != state.head or state.catalog.backups.has(state.head) { return none }
 
   _ = segment.load(dir) catch e {
-    io.print_error("docket: warning: {e}. Take a backup, so that new commits can be restored")
+    warn("{e}. Take a backup, so that new commits can be restored")
     return none
   }
 
@@ -305,6 +306,6 @@ pub fn save_with_checkpoint(edit turn: Turn, take catalog: Catalog, now: Snapsho
   // The commit has been made, so a failure to tidy up mustn't be reported as its failure.
   keep = Set.of([checkpoint_file(turn.state).name()])
   _ = files.sweep(turn.dir, :checkpoint, keep) catch e {
-    io.print_error("docket: warning: an old checkpoint wasn't removed: {e}")
+    warn("an old checkpoint wasn't removed: {e}")
   }
 }
