@@ -45,6 +45,10 @@ claim never uses manifest.Manifest.write except [manifest.Turn.save, store.creat
 claim never uses snapshot.Pending.put_in_place except [backup.add]
 claim never uses snapshot.Snapshot.save except [store.create, store.save_with_checkpoint]
 
+// Nothing logs a record without checking what it would write over.
+claim never uses segments.start except [store.start_segment]
+claim never uses segments.Segment.extended except [store.extend_segment]
+
 // A command that reads first, and takes its turn later, checks that the manifest hasn't fallen back
 // in between. The other two go by what they read in the turn itself.
 claim never uses manifest.take_turn except [

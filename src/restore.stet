@@ -112,8 +112,7 @@ fn start_timeline(edit turn: Turn, take image: Snapshot, note: Label?) -> Restor
   (fork, left) = (image.stamp, turn.state.head.id)
   id = catalog.timelines.branch(fork.id)
   record = Record { id, parent: fork, time: Clock.now(), changes: [], note }
-  freshness.check_before_writing(turn.dir, turn.state, FileId { kind: :segment, commit: id }, 0)
-  segment = segments.start(turn.dir, record)
+  segment = store.start_segment(turn, record)
   catalog.put_segment(segment)
   store.save_with_checkpoint(edit turn, catalog, Snapshot { ..image, stamp: segment.last_stamp() })
   Restored { fork: fork.id, left, head: id }

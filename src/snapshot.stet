@@ -13,8 +13,7 @@ pub Snapshot is Bytes { is_saved = true }
 pub fn Snapshot.save(self, dir: Path, kind: Kind) {
   claim if succeeds { io.save(durable: true) returned _ }
 
-  io.make_folders(kind.path(dir))
-  io.save(FileId { kind, commit: @stamp.id }.path(dir), frame.wrap(bytes.encode(self)))
+  @write(kind.path(dir), FileId { kind, commit: @stamp.id }.path(dir))
 }
 
 // A backup that's on the disk under a name that nothing reads. A prune removes one that's left
@@ -26,9 +25,13 @@ pub fn Snapshot.save_pending(self, dir: Path) -> Pending {
 
   file = FileId { kind: :backup, commit: @stamp.id }
   path = file.pending_path(dir)
-  io.make_folders(Kind.backup.path(dir))
-  io.save(path, frame.wrap(bytes.encode(self)))
+  @write(Kind.backup.path(dir), path)
   Pending { path, place: file.path(dir) }
+}
+
+fn Snapshot.write(self, folder: Path, path: Path) {
+  io.make_folders(folder)
+  io.save(path, frame.wrap(bytes.encode(self)))
 }
 
 pub fn Pending.put_in_place(self) {

@@ -236,11 +236,9 @@ pub fn commit(edit turn: Turn, take was: Snapshot, changes: [Change], note: Labe
   id = state.catalog.timelines.advance()
   record = Record { id, parent: state.head, time: Clock.now(), changes, note }
   segment = if open_segment(turn.dir, state) is some(open) {
-    freshness.check_before_writing(turn.dir, turn.state, open.file(), open.size)
-    open.extended(turn.dir, record)
+    extend_segment(turn, open, record)
   } else {
-    freshness.check_before_writing(turn.dir, turn.state, FileId { kind: :segment, commit: id }, 0)
-    segments.start(turn.dir, record)
+    start_segment(turn, record)
   }
 
   state.catalog.put_segment(segment)
@@ -288,6 +286,19 @@ fn open_segment(dir: Path, state: Manifest) -> Segment? {
   // A restore from a backup shouldn't depend on a segment that's mostly from before it.
   spans_backup = state.catalog.backups.any(backup => segment.holds(backup.id))
   if spans_backup or segment.size >= state.segment_bytes { none } else { segment }
+}
+
+// Both ways of logging a record write over whatever lies in its place. That may be later history,
+// so each first checks that the manifest isn't out of date.
+pub fn start_segment(turn: Turn, record: Record) -> Segment {
+  file = FileId { kind: :segment, commit: record.id }
+  freshness.check_before_writing(turn.dir, turn.state, file, 0)
+  segments.start(turn.dir, record)
+}
+
+fn extend_segment(turn: Turn, segment: Segment, record: Record) -> Segment {
+  freshness.check_before_writing(turn.dir, turn.state, segment.file(), segment.size)
+  segment.extended(turn.dir, record)
 }
 
 // Makes `now` the current calendar, with a checkpoint of its own.
