@@ -1,12 +1,13 @@
 // Base backups, which are copied while writers go on.
+import ./held_files { HeldFiles }
 import ./history { CommitId }
 import ./manifest { Manifest, Turn }
 import ./snapshot { Pending, Snapshot }
-import ./store { HeldFiles }
+import ./store
 
 // Backs up the latest commit, and returns it.
 pub fn make(dir: Path) -> CommitId {
-  held = store.hold_files(dir)
+  held = held_files.hold(dir)
   image = store.current(dir)
   add(held, image)
   image.stamp.id

@@ -6,6 +6,7 @@ import ./backup
 import ./calendar { Calendar, Change, Hearing, Label, Slot }
 import ./catalog { PointName, Target }
 import ./files
+import ./held_files
 import ./history { CommitId }
 import ./manifest { SegmentBytes }
 import ./points
@@ -52,7 +53,7 @@ claim never uses segments.Segment.extended except [store.extend_segment]
 // A command that reads first, and takes its turn later, checks that the manifest hasn't fallen back
 // in between. The other two go by what they read in the turn itself.
 claim never uses manifest.take_turn except [
-  store.HeldFiles.take_turn,
+  held_files.HeldFiles.take_turn,
   store.Writer.commit,
   points.unmark,
 ]
@@ -150,12 +151,12 @@ fn apply_script(dir: Path, file: cli.File?) {
 
 fn calendar_at(dir: Path, at: Target?) -> Calendar {
   target = at else return store.current(dir).calendar
-  held = store.hold_files(dir)
+  held = held_files.hold(dir)
   rebuild.calendar_at(held, held.catalog.resolve(target)).image.calendar
 }
 
 fn print_log(dir: Path, tip: Target?, options: Logging) {
-  held = store.hold_files(dir)
+  held = held_files.hold(dir)
   reports.print_log(held, held.catalog.resolve(tip), options.changes)
 }
 
@@ -214,7 +215,7 @@ fn run(dir: Path, command: Command) {
     :apply(file) => apply_script(dir, file)
     :list(options) => print(calendar_at(dir, options.at).listing())
     :log(tip, options) => print_log(dir, tip, options)
-    :status => print(reports.status(store.read_manifest(dir).catalog))
+    :status => print(reports.status(manifest.load_between_turns(dir).catalog))
     :backup => acknowledge("backed up commit {backup.make(dir)}")
     :restore(target, options) => {
       restore.Restored { fork, left, head } = restore.run(dir, target, options.note)

@@ -155,6 +155,12 @@ pub fn load_copy(dir: Path, name: Str) -> Manifest {
   bytes.try_decode<Manifest>(payload) else fail Fault.damaged("{name} holds no manifest")
 }
 
+// Reads the manifest between two writers' turns.
+pub fn load_between_turns(dir: Path) -> Manifest {
+  _lock = lock(dir, shared: true)
+  load(dir)
+}
+
 // Returns the newer of the copies that are intact, unless it's out of date or they may be of
 // different stores.
 pub fn load(dir: Path) -> Manifest {

@@ -1,5 +1,6 @@
 // Named restore points, which pruning spares until they're unmarked.
 import ./catalog { PointName, Target, Unknown }
+import ./held_files
 import ./history { CommitId }
 import ./manifest
 import ./rebuild
@@ -13,7 +14,7 @@ pub NameTaken is Shown {
 
 // Names the target, or else the latest commit. It refuses a commit that can't be restored.
 pub fn mark(dir: Path, name: PointName, target: Target?) -> CommitId {
-  held = store.hold_files(dir)
+  held = held_files.hold(dir)
   commit = held.catalog.resolve(target)
   _ = rebuild.calendar_at(held, commit)
 

@@ -2,12 +2,13 @@
 import io
 import ./files { FileId, Kind }
 import ./freshness
+import ./held_files { HeldFiles }
 import ./history { Stamp }
 import ./manifest { Manifest, Turn }
 import ./retention { Count, Policy }
 import ./segments { Segment }
 import ./snapshot
-import ./store { HeldFiles }
+import ./store
 import ./thinning
 import ./warnings { warn }
 
@@ -53,7 +54,7 @@ pub fn run(dir: Path, policy: Policy, keep_backups: Count?) -> List<Text> {
       and every segment in sound { segment_was_read(segment) }
   }
 
-  held = store.hold_files(dir, alone: true)
+  held = held_files.hold(dir, alone: true)
   intact = held.catalog.backups.filter(backup => is_intact(dir, backup))
   prove every backup in intact { held.catalog.backups.has(backup) }
   sound: List<Segment> = if keep_backups is none { [] } else { sound_segments(held, intact) }

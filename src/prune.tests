@@ -226,7 +226,7 @@ test "a segment isn't relied on if it knows a commit by another digest"
   store.create("db", 1)
   var writer = store.Writer.new("db")
   for _ in 0..3 { _ = writer.commit([], none) }
-  held = store.hold_files("db")
+  held = held_files.hold("db")
   log = held.catalog.segments
   first = log[0].last_stamp()
   expect sound_segments(held, [first]) == log

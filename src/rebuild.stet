@@ -2,11 +2,11 @@
 import ./calendar { Calendar, Change, changes_add_up }
 import ./catalog { Catalog }
 import ./files { Fault }
+import ./held_files { HeldFiles }
 import ./history { CommitId, Stamp }
 import ./manifest { Manifest }
 import ./segments { Entry, Record, Segment }
 import ./snapshot { Snapshot }
-import ./store { HeldFiles }
 import ./timelines { Timelines, ancestry_is_a_line }
 import ./warnings { warn }
 

@@ -2,6 +2,7 @@ import system { FakeDisk }
 import server/scenarios { main_host, remove_file, run_command, write_file }
 import ./driver { add_each, contents_of, damage, docket, listed, refusal, with_store }
 import ./history
+import ./store
 
 test "the calendar can be listed as it stood at any commit" with scenarios {
   with_store(each(1, 200, 100_000), () => {
@@ -98,7 +99,7 @@ test "the log reaches a commit only if no record on the way is left out"
   store.create("db", 1)
   var writer = store.Writer.new("db")
   for _ in 0..3 { _ = writer.commit([], none) }
-  var catalog = store.read_manifest("db").catalog
+  var catalog = manifest.load_between_turns("db").catalog
   (origin, head) = (catalog.backups[0], catalog.timelines.head())
   expect log_reaches("db", catalog, origin, head)
   expect not log_reaches("db", catalog, Stamp { ..origin, digest: origin.digest ^ 1 }, head)
@@ -116,7 +117,7 @@ test "following the log visits only the target's ancestry, oldest first" with sc
     for path, contents in driver.all_files() { disk.files[path] = contents }
 
     with Fs, Disk, FileInfo, FileControl = take disk {
-      state = store.read_manifest("db")
+      state = manifest.load_between_turns("db")
       var visited = List<Text>()
       reached = follow_log("db", state.catalog, state.catalog.backups[0], state.head.id, record => {
         visited.push("{record.id}")

@@ -2,10 +2,10 @@
 import io
 import time
 import ./catalog { Catalog }
+import ./held_files { HeldFiles }
 import ./history { CommitId }
 import ./script
 import ./segments { Record }
-import ./store { HeldFiles }
 import ./warnings { warn }
 
 pub fn status(catalog: Catalog) -> Text {

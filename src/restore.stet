@@ -5,12 +5,13 @@ import ./calendar { Label }
 import ./catalog { Catalog, Target }
 import ./files { FileId }
 import ./freshness
+import ./held_files { HeldFiles }
 import ./history { CommitId, Stamp }
 import ./manifest { Turn }
 import ./rebuild
 import ./segments { Record }
 import ./snapshot { Snapshot }
-import ./store { HeldFiles }
+import ./store
 import ./warnings { warn }
 
 // `left` was the latest commit before the restore, and `head` is the new timeline's first.
@@ -33,7 +34,7 @@ pub fn run(dir: Path, target: Target, note: Label?) -> Restored {
   claim before backup.add(_, _) { rebuild.calendar_at returned _ }
   claim never uses files except [files.read, io.lock, io.sync, backup.add, start_timeline]
 
-  var held = store.hold_files(dir)
+  var held = held_files.hold(dir)
   image = rebuild.calendar_at(held, held.catalog.resolve(target)).image
   loop {
     secured = secure_latest(edit held, image.stamp)
@@ -48,7 +49,7 @@ type Secured = restorable(Stamp) | lost(CommitId)
 // A restore replaces the current calendar, which is the only copy of the latest commit if the log
 // has a hole. This backs it up in that case, while writers go on. `fork` is known to be restorable.
 fn secure_latest(edit held: HeldFiles, fork: Stamp) -> Secured {
-  head = store.read_manifest(held.dir).head
+  head = manifest.load_between_turns(held.dir).head
   held.refresh(head)
 
   // Following the log from the fork is quickest, unless a later backup saves reading most of it.
@@ -59,7 +60,7 @@ fn secure_latest(edit held: HeldFiles, fork: Stamp) -> Secured {
 
   _ = rebuild.calendar_at(held, head.id) catch hole {
     latest = store.current(held.dir) catch store.Unreadable(unreadable) {
-      state = store.read_manifest(held.dir)
+      state = manifest.load_between_turns(held.dir)
       held.refresh(state.head)
       rebuild.salvage(held, state) else {
         warn("{hole}, and its calendar is lost too: {unreadable.fault}")

@@ -5,6 +5,7 @@ import ./calendar { Calendar, Change, Label }
 import ./catalog { Catalog }
 import ./files { Fault, FileId }
 import ./freshness
+import ./held_files
 import ./history { CommitId, Stamp }
 import ./manifest { Manifest, SegmentBytes, Turn }
 import ./segments { Record, Segment }
@@ -14,8 +15,6 @@ import ./warnings { warn }
 // The manifest is rewritten at every commit, so it carries at most this many changes before they
 // go into a new checkpoint.
 pub const max_recent_changes = 200
-
-const files_lock = "prune.lock"
 
 pub data NotEmpty { dir: Text }
 
@@ -40,95 +39,19 @@ fn lay_out(dir: Path, segment_bytes: SegmentBytes) -> Manifest {
   empty = Snapshot { stamp: head, calendar: Calendar {} }
   empty.save(dir, :checkpoint)
   empty.save(dir, :backup)
-  for name in [files_lock, manifest.turnstile] { io.save("{dir}/{name}", []) }
+  for name in [held_files.lock_name, manifest.turnstile] { io.save("{dir}/{name}", []) }
   Manifest { segment_bytes, head, checkpoint: head, catalog: Catalog.new(head) }
 }
 
 // Whether an interrupted `create` may have left this path, which is relative to the store.
 fn is_left_by_create(path: Str) -> Bool {
-  path == files_lock
+  path == held_files.lock_name
     or path == manifest.turnstile
     or file_trees.is_unfinished(path.cut_last('/').1 else path)
     or files.Kind.all.any(kind => {
       kind is not :segment
         and (path == kind.folder or path == "{FileId { kind, commit: history.origin }}")
     })
-}
-
-// Reads the manifest between two writers' turns.
-pub fn read_manifest(dir: Path) -> Manifest {
-  _lock = manifest.lock(dir, shared: true)
-  manifest.load(dir)
-}
-
-// A catalog whose backups and segments can't be pruned until this is dropped. It doesn't hold up
-// writers. Whatever reads those files outside a writer's turn takes one.
-pub type HeldFiles {
-  lock: io.Lock,
-  head: Stamp,  // the catalog's latest commit
-  pub readonly dir: Path,
-  pub readonly catalog: Catalog,
-}
-
-// Pruning holds the files alone. Take this before the manifest's lock.
-pub fn hold_files(take dir: Path, alone: Bool = false) -> HeldFiles {
-  claim if succeeds {
-    last read_manifest returned state
-      and result.head == state.head
-      and identical(result.catalog, state.catalog)
-  }
-
-  _ = read_manifest(dir)  // Locking would create the file, even in a folder that isn't a store.
-  lock = io.lock("{dir}/{files_lock}", shared: not alone)
-  state = read_manifest(dir)  // A prune may have finished while this was waiting.
-  HeldFiles { lock, dir, head: state.head, catalog: state.catalog }
-}
-
-// Catches up with what has been committed or backed up since the catalog was read, at least as far
-// as the commit `seen`.
-pub fn HeldFiles.refresh(edit self, seen: Stamp) {
-  claim if succeeds { @catalog.timelines.has(seen.id) }
-  claim if succeeds {
-    every backup in old @catalog.backups { @catalog.backups.has(backup) }
-  }
-
-  claim if succeeds {
-    any Manifest.check_still_has(state, _, commit) returned _ {
-      commit == old @head and @head == state.head and identical(@catalog, state.catalog)
-    }
-  }
-
-  state = read_manifest(@dir)
-  @check_kept_by(state)
-  state.check_still_has(@dir, seen)
-  @head = state.head
-  @catalog = state.catalog
-}
-
-// Takes a turn in which to act on what was worked out from the held catalog.
-pub fn HeldFiles.take_turn(self) -> Turn {
-  claim if succeeds {
-    any Manifest.check_still_has(state, _, commit) returned _ {
-      identical(state, result.state) and commit == @head
-    }
-  }
-
-  claim if succeeds {
-    every backup in @catalog.backups { result.state.catalog.backups.has(backup) }
-  }
-
-  turn = manifest.take_turn(@dir)
-  @check_kept_by(turn.state)
-  turn
-}
-
-// Fails if a later manifest has lost anything that was read from this one. One that has the latest
-// commit has all of the earlier ones too, and no prune can have dropped a backup meanwhile.
-fn HeldFiles.check_kept_by(self, later: Manifest) {
-  later.check_still_has(@dir, @head)
-  if @catalog.backups.first_where(backup => not later.catalog.backups.has(backup)) is some(lost) {
-    fail manifest.Lost.backup(lost.id)
-  }
 }
 
 // Returns the calendar as of the latest commit. Writers go on while it's being read.

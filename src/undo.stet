@@ -3,13 +3,14 @@ import io
 import ./calendar { Calendar, Change, Label }
 import ./catalog { Catalog }
 import ./files { Fault }
+import ./held_files { HeldFiles }
 import ./history { CommitId, Stamp }
 import ./manifest { Turn }
 import ./rebuild
 import ./rework { Check, Rework }
 import ./script
 import ./selection { Ranges, Selection }
-import ./store { HeldFiles }
+import ./store
 
 // `commit` is none if none was made.
 pub data Outcome { checks: List<Check>, changes: List<Change>, commit: CommitId? = none }
@@ -38,7 +39,7 @@ pub fn run(dir: Path, ranges: Ranges, note: Label, is_dry_run: Bool) -> Outcome 
   }
 
   loop {
-    held = store.hold_files(dir)
+    held = held_files.hold(dir)
     var reading = read_history(held, selection.select(held.catalog, ranges))
 
     // Writers wait from here, so that nothing can come between the last commit read and the undo.

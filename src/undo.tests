@@ -221,7 +221,7 @@ test "an undo refuses if the last commit that it read gives way to another of th
   stale = io.read("db/manifest")
   second = writer.commit([], "read")
 
-  held = store.hold_files("db")
+  held = held_files.hold("db")
   var reading = read_history(held, Selection { commits: Set.of([first]), base: history.origin })
   for name in manifest.copies { io.save("db/{name}", stale) }
   expect writer.commit([], "not read") == second

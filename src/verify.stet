@@ -1,8 +1,9 @@
 // Finds damage before a restore depends on the file.
+import ./held_files { HeldFiles }
 import ./manifest { Lost }
 import ./rebuild
 import ./snapshot
-import ./store { HeldFiles }
+import ./store
 
 pub data Problems { count: Int }
 
@@ -13,7 +14,7 @@ pub Problems is Shown {
 // Reads every file, and rehearses restoring the latest commit and each named restore point.
 // Returns a line for each problem.
 pub fn problems(dir: Path) -> List<Text> {
-  var held = store.hold_files(dir)
+  var held = held_files.hold(dir)
   var found = manifest_problems(dir)
   compare_current_with_log(edit held) catch e {
     if e is Lost(lost) { fail lost }

@@ -57,7 +57,7 @@ test "it finds a current calendar that differs from the log"
   slot = calendar.Slot.read("2027-03-01T09:30") else panic("not a slot")
   var writer = store.Writer.new("db")
   _ = writer.commit([:add("a", calendar.Hearing { slot, room: "4B", title: "Doe" })], none)
-  without_changes = manifest.Manifest { ..store.read_manifest("db"), recent: [] }
+  without_changes = manifest.Manifest { ..manifest.load_between_turns("db"), recent: [] }
   manifest.create("db", () => without_changes)
   expect problems("db")
     == ["damaged: the calendar differs from its log. To rebuild the calendar, restore 1:1"]
