@@ -39,7 +39,7 @@ pub fn check(dir: Path, state: Manifest) {
 }
 
 // The calendar outlives its backups and log, so most work goes on past what the disk won't read.
-pub fn check_readable(dir: Path, state: Manifest) {
+pub fn check_skipping_unreadable(dir: Path, state: Manifest) {
   check(dir, state) catch io.Error(_) {}
 }
 

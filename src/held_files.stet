@@ -45,7 +45,7 @@ pub fn HeldFiles.refresh(edit self, seen: Stamp) {
   }
 
   state = manifest.load_between_turns(@dir)
-  @check_kept_by(state)
+  @check_nothing_lost_in(state)
   state.check_still_has(@dir, seen)
   @head = state.head
   @catalog = state.catalog
@@ -64,13 +64,13 @@ pub fn HeldFiles.take_turn(self) -> Turn {
   }
 
   turn = manifest.take_turn(@dir)
-  @check_kept_by(turn.state)
+  @check_nothing_lost_in(turn.state)
   turn
 }
 
 // Fails if a later manifest has lost anything that was read from this one. One that has the latest
 // commit has all of the earlier ones too, and no prune can have dropped a backup meanwhile.
-fn HeldFiles.check_kept_by(self, later: Manifest) {
+fn HeldFiles.check_nothing_lost_in(self, later: Manifest) {
   later.check_still_has(@dir, @head)
   if @catalog.backups.first_where(backup => not later.catalog.backups.has(backup)) is some(lost) {
     fail manifest.Lost.backup(lost.id)

@@ -76,9 +76,9 @@ pub fn take_turn(take dir: Path) -> Turn {
   Turn { held, dir, state }
 }
 
-// Whether `next` has all of these commits with the same parents, and either the same current
-// calendar or one that belongs to a new commit.
-pub spec fn Manifest.is_kept_by(self, next: Manifest) -> Bool {
+// What every save has to keep to: `next` has all of these commits with the same parents, and either
+// the same current calendar or one that belongs to a new commit.
+pub spec fn Manifest.may_be_replaced_by(self, next: Manifest) -> Bool {
   (was, now) = (@catalog.timelines, next.catalog.timelines)
   keeps_commits = every commit: CommitId {
     if was.has(commit) { now.has(commit) and now.parent(commit) == was.parent(commit) }
@@ -93,7 +93,7 @@ pub spec fn Manifest.is_kept_by(self, next: Manifest) -> Bool {
 }
 
 pub fn Turn.save(edit self, take next: Manifest) {
-  proved require @state.is_kept_by(next)
+  proved require @state.may_be_replaced_by(next)
   claim before Manifest.write(written, _) {
     identical(written, Manifest { ..next, generation: old @state.generation + 1 })
   }
@@ -165,9 +165,21 @@ pub fn load_between_turns(dir: Path) -> Manifest {
 // different stores.
 pub fn load(dir: Path) -> Manifest {
   claim if succeeds {
-    any freshness.check_readable(_, checked) returned _ { identical(checked, result) }
+    any freshness.check_skipping_unreadable(_, checked) returned _ { identical(checked, result) }
   }
 
+  intact = intact_copies(dir)
+  newest = intact.max_by(found => found.generation)
+    else fail Fault.damaged("neither copy of the manifest can be read")
+
+  check_for_stray(dir, intact, newest)
+  freshness.check_skipping_unreadable(dir, newest)
+  make_durable(dir, intact, newest)
+  newest
+}
+
+// Fails if the folder has neither copy, even a damaged one.
+fn intact_copies(dir: Path) -> List<Manifest> {
   var intact = List<Manifest>(), is_store = false
   for name in copies {
     intact.push(load_copy(dir, name)) catch Fault(fault) {
@@ -176,34 +188,38 @@ pub fn load(dir: Path) -> Manifest {
   }
 
   if intact.is_empty() and not is_store { fail NoStore { dir: dir.display() } }
-  newest = intact.max_by(found => found.generation)
-    else fail Fault.damaged("neither copy of the manifest can be read")
+  intact
+}
 
-  // A crash between the two saves leaves them at different commits, but so does a copy from another
-  // store. Going by that one would overwrite this store's own, and get its files pruned.
-  if intact is [main, spare] and main.head != spare.head {
-    has_both = intact.all(found => newest.catalog.timelines.has(found.head.id))
-    if not (has_both and newest.has_head_in(dir)) {
-      // Two old copies can look like that too, and then it's no use moving one away.
-      if intact.all(found => found.is_out_of_date(dir)) { freshness.check_readable(dir, newest) }
-      fail Fault.wrong_branch(
-        "manifest is at commit {main.head.id} and manifest.spare at {spare.head.id}, but the log "
-          + "doesn't show that one follows the other. Move away the one that came from another "
-          + "store, or else the earlier"
-      )
-    }
+// A crash between the two saves leaves the copies at different commits, but so does a copy from
+// another store. Going by that one would overwrite this store's own, and get its files pruned.
+fn check_for_stray(dir: Path, intact: [Manifest], newest: Manifest) {
+  [main, spare] = intact else return
+  if main.head == spare.head { return }
+
+  has_both = intact.all(found => newest.catalog.timelines.has(found.head.id))
+  if has_both and newest.has_head_in(dir) { return }
+
+  // Two old copies can look like that too. It's no use moving one away then, so report their age.
+  if intact.all(found => found.is_out_of_date(dir)) {
+    freshness.check_skipping_unreadable(dir, newest)
   }
 
-  freshness.check_readable(dir, newest)
+  fail Fault.wrong_branch(
+    "manifest is at commit {main.head.id} and manifest.spare at {spare.head.id}, but the log "
+      + "doesn't show that one follows the other. Move away the one that came from another "
+      + "store, or else the earlier"
+  )
+}
 
-  // A save that was interrupted may be visible but not durable. Nobody should be shown a commit
-  // that a power cut could still take back.
+// A save that didn't reach both copies may be visible but not durable. Nobody should be shown a
+// commit that a power cut could still take back.
+fn make_durable(dir: Path, intact: [Manifest], newest: Manifest) {
   if intact.count(found => found.generation == newest.generation) < copies.size { io.sync(dir) }
-  newest
 }
 
 fn Manifest.is_out_of_date(self, dir: Path) -> Bool {
-  freshness.check_readable(dir, self) catch freshness.OutOfDate(_) { return true }
+  freshness.check_skipping_unreadable(dir, self) catch freshness.OutOfDate(_) { return true }
   false
 }
 

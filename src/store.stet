@@ -226,7 +226,7 @@ fn extend_segment(turn: Turn, segment: Segment, record: Record) -> Segment {
 
 // Makes `now` the current calendar, with a checkpoint of its own.
 pub fn save_with_checkpoint(edit turn: Turn, take catalog: Catalog, now: Snapshot) {
-  proved require turn.state.is_kept_by(Manifest { ..turn.state, head: now.stamp, catalog })
+  proved require turn.state.may_be_replaced_by(Manifest { ..turn.state, head: now.stamp, catalog })
   proved require not identical(catalog.timelines, turn.state.catalog.timelines)
   claim before Turn.save(_, _) { Snapshot.save returned _ }
   claim before io.remove(_, _) { Turn.save returned _ }
