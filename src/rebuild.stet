@@ -5,6 +5,7 @@ import ./files { Fault }
 import ./held_files { HeldFiles }
 import ./history { CommitId, Stamp }
 import ./manifest { Manifest }
+import ./route { Route, check_follows }
 import ./segments { Entry, Record, Segment }
 import ./snapshot { Snapshot }
 import ./timelines { Timelines, ancestry_is_a_line }
@@ -128,14 +129,12 @@ pub fn salvage(held: HeldFiles, state: Manifest) -> Snapshot? {
 // log has lost one. Unlike a replay, it can do without the records of restores.
 fn redo_changes(held: HeldFiles, take base: Snapshot, target: CommitId) -> Calendar? {
   tree = held.catalog.timelines
-  start = tree.before_restores(base.stamp.id).number
+  route = Route { catalog: held.catalog, start: tree.before_restores(base.stamp.id).number, target }
   var reached = base.stamp, calendar = take base.calendar
-  for segment in held.catalog.segments {
-    if not held.catalog.needs(start, target, segment) { continue }
-    entries = segment.load(held.dir) catch Fault(_) { continue }
+  for segment in route.segments() {
+    entries = route.entries_in(held.dir, segment) catch Fault(_) { continue }
     for entry in entries {
-      Record { id, parent, changes, .. } = entry.record
-      if id.number <= start or not tree.is_ancestor(id, target) { continue }
+      Record { parent, changes, .. } = entry.record
       if not has_same_calendar(tree, parent, reached) { return none }
       calendar = calendar.after(changes) catch _ { return none }
       reached = entry.stamp()
@@ -162,21 +161,15 @@ fn replay_log(held: HeldFiles, take base: Snapshot, target: CommitId) -> Rebuilt
     every entry in result.replayed { held.catalog.timelines.leads_to(target, entry.record.id) }
   }
 
-  start = base.stamp.id.number
+  route = Route { catalog: held.catalog, start: base.stamp.id.number, target }
   var rebuilt = Rebuilt { base: proof_only(base), image: base, replayed: proof_only([]) }
-  for segment in held.catalog.segments {
+  for segment in route.segments() {
     invariant rebuilt.is_faithful() and identical(rebuilt.base, old base)
 
-    if not held.catalog.needs(start, target, segment) { continue }
-    for entry in segment.load(held.dir) {
-      id = entry.record.id
-      if id.number > start and held.catalog.timelines.is_ancestor(id, target) {
-        rebuilt = replay(rebuilt, entry)
-      }
-    }
+    for entry in route.entries_in(held.dir, segment) { rebuilt = replay(rebuilt, entry) }
   }
 
-  if rebuilt.image.stamp.id != target { fail gap_after(rebuilt.image.stamp.id) }
+  route.check_finished(rebuilt.image.stamp)
   rebuilt
 }
 
@@ -206,53 +199,4 @@ pub fn replay(take rebuilt: Rebuilt, entry: Entry) -> Rebuilt {
     base,
     replayed: proof_only(replayed + [entry]),
   }
-}
-
-// Fails unless this is the very next commit after `reached`.
-fn check_follows(record: Record, reached: Stamp) {
-  previous = record.id.number - 1
-  if previous > reached.id.number { fail gap_after(reached.id) }
-  if previous < reached.id.number or record.parent != reached {
-    fail Fault.wrong_branch("commit {record.id} wasn't made on top of {reached.id}")
-  }
-}
-
-fn gap_after(reached: CommitId) -> Fault { :gap("the log after commit {reached} has been pruned") }
-
-// Whether the log has every commit that leads from `base` to `target`. If so, and `base` can be
-// restored, then so can `target`. It's much cheaper than rebuilding the calendar to find out.
-pub fn log_reaches(dir: Path, catalog: Catalog, base: Stamp, target: CommitId) -> Bool {
-  require catalog.timelines.has(target)
-
-  if not catalog.timelines.is_ancestor(base.id, target) { return false }
-  _ = follow_log(dir, catalog, base, target, _ => {}) catch _ { return false }
-  true
-}
-
-// Visits the record of each commit after `base` that leads to `target`, oldest first, and returns
-// the target's stamp. The caller has to hold the files, or have a writer's turn.
-pub fn follow_log(
-  dir: Path,
-  catalog: Catalog,
-  base: Stamp,
-  target: CommitId,
-  visit: fn(Record),
-) -> Stamp {
-  require catalog.timelines.has(target)
-
-  var reached = base
-  for segment in catalog.segments {
-    if not catalog.needs(base.id.number, target, segment) { continue }
-    for entry in segment.load(dir) {
-      id = entry.record.id
-      if id.number > base.id.number and catalog.timelines.is_ancestor(id, target) {
-        check_follows(entry.record, reached)
-        visit(entry.record)
-        reached = entry.stamp()
-      }
-    }
-  }
-
-  if reached.id != target { fail gap_after(reached.id) }
-  reached
 }

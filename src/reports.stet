@@ -4,6 +4,7 @@ import time
 import ./catalog { Catalog }
 import ./held_files { HeldFiles }
 import ./history { CommitId }
+import ./route { Route }
 import ./script
 import ./segments { Record }
 import ./warnings { warn }
@@ -31,22 +32,17 @@ pub IncompleteLog is Shown {
 pub fn print_log(held: HeldFiles, tip: CommitId, shows_changes: Bool) {
   require held.catalog.timelines.has(tip)
 
-  catalog = held.catalog
+  route = Route { catalog: held.catalog, start: 0, target: tip }
   var is_complete = true
   io.with_stdout(
-    print => for segment in catalog.segments {
-      if not catalog.needs(0, tip, segment) { continue }
-      entries = segment.load(held.dir) catch e {
+    print => for segment in route.segments() {
+      entries = route.entries_in(held.dir, segment) catch e {
         warn("{e}")
         is_complete = false
         continue
       }
 
-      for entry in entries {
-        if catalog.timelines.is_ancestor(entry.record.id, tip) {
-          print(describe(entry.record, shows_changes))
-        }
-      }
+      for entry in entries { print(describe(entry.record, shows_changes)) }
     }
   )
 

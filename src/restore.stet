@@ -9,6 +9,7 @@ import ./held_files { HeldFiles }
 import ./history { CommitId, Stamp }
 import ./manifest { Turn }
 import ./rebuild
+import ./route
 import ./segments { Record }
 import ./snapshot { Snapshot }
 import ./store
@@ -54,7 +55,7 @@ fn secure_latest(edit held: HeldFiles, fork: Stamp) -> Secured {
 
   // Following the log from the fork is quickest, unless a later backup saves reading most of it.
   has_later_backup = held.catalog.bases(head.id).any(base => base.id.number > fork.id.number)
-  if not has_later_backup and rebuild.log_reaches(held.dir, held.catalog, fork, head.id) {
+  if not has_later_backup and route.log_reaches(held.dir, held.catalog, fork, head.id) {
     return :restorable(head)
   }
 
@@ -84,7 +85,7 @@ fn secure_latest(edit held: HeldFiles, fork: Stamp) -> Secured {
 fn can_leave(turn: Turn, secured: Secured) -> Bool {
   head = turn.state.head.id
   match secured {
-    :restorable(stamp) => rebuild.log_reaches(turn.dir, turn.state.catalog, stamp, head)
+    :restorable(stamp) => route.log_reaches(turn.dir, turn.state.catalog, stamp, head)
     :lost(commit) => commit == head
   }
 }

@@ -8,6 +8,7 @@ import ./history { CommitId, Stamp }
 import ./manifest { Turn }
 import ./rebuild
 import ./rework { Check, Rework }
+import ./route
 import ./script
 import ./selection { Ranges, Selection }
 import ./store
@@ -83,7 +84,7 @@ fn read_history(held: HeldFiles, take undone: Selection) -> Reading {
 
 fn Reading.read_on(edit self, dir: Path, catalog: Catalog) {
   latest = catalog.timelines.head()
-  @reached = rebuild.follow_log(dir, catalog, @reached, latest, record => {
+  @reached = route.follow_log(dir, catalog, @reached, latest, record => {
     if @undone.commits.has(record.id) {
       @rework.leave_out(record.changes)
     } else {
