@@ -10,6 +10,7 @@ import ./history { CommitId, Stamp }
 import ./manifest { Turn }
 import ./rebuild
 import ./route
+import ./salvage
 import ./segments { Record }
 import ./snapshot { Snapshot }
 import ./store
@@ -63,7 +64,7 @@ fn secure_latest(edit held: HeldFiles, fork: Stamp) -> Secured {
     latest = store.current(held.dir) catch store.Unreadable(unreadable) {
       state = manifest.load_between_turns(held.dir)
       held.refresh(state.head)
-      rebuild.salvage(held, state) else {
+      salvage.current(held, state) else {
         warn("{hole}, and its calendar is lost too: {unreadable.fault}")
         return :lost(unreadable.head)
       }
