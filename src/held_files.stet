@@ -30,25 +30,25 @@ pub fn hold(take dir: Path, alone: Bool = false) -> HeldFiles {
   HeldFiles { lock, dir, head: state.head, catalog: state.catalog }
 }
 
-// Catches up with what has been committed or backed up since the catalog was read, at least as far
-// as the commit `seen`.
-pub fn HeldFiles.refresh(edit self, seen: Stamp) {
-  claim if succeeds { @catalog.timelines.has(seen.id) }
+// Catches up with what has been committed or backed up since the catalog was read. Returns the
+// manifest that it has caught up with.
+pub fn HeldFiles.refresh(edit self) -> Manifest {
+  claim if succeeds { @head == result.head and identical(@catalog, result.catalog) }
   claim if succeeds {
     every backup in old @catalog.backups { @catalog.backups.has(backup) }
   }
 
   claim if succeeds {
     any Manifest.check_still_has(state, _, commit) returned _ {
-      commit == old @head and @head == state.head and identical(@catalog, state.catalog)
+      identical(state, result) and commit == old @head
     }
   }
 
   state = manifest.load_between_turns(@dir)
   @check_nothing_lost_in(state)
-  state.check_still_has(@dir, seen)
   @head = state.head
   @catalog = state.catalog
+  state
 }
 
 // Takes a turn in which to act on what was worked out from the held catalog.

@@ -4,7 +4,6 @@ import ./held_files
 import ./history { CommitId }
 import ./manifest
 import ./rebuild
-import ./store
 
 pub data NameTaken { name: Text, commit: CommitId }
 

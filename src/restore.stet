@@ -3,8 +3,6 @@ import io
 import ./backup
 import ./calendar { Label }
 import ./catalog { Catalog, Target }
-import ./files { FileId }
-import ./freshness
 import ./held_files { HeldFiles }
 import ./history { CommitId, Stamp }
 import ./manifest { Turn }
@@ -13,7 +11,7 @@ import ./route
 import ./salvage
 import ./segments { Record }
 import ./snapshot { Snapshot }
-import ./store
+import ./store { Unreadable }
 import ./warnings { warn }
 
 // `left` was the latest commit before the restore, and `head` is the new timeline's first.
@@ -38,6 +36,8 @@ pub fn run(dir: Path, target: Target, note: Label?) -> Restored {
 
   var held = held_files.hold(dir)
   image = rebuild.calendar_at(held, held.catalog.resolve(target)).image
+
+  // Others can commit until the turn is taken, so it tries again if their work isn't secured.
   loop {
     secured = secure_latest(edit held, image.stamp)
     var turn = held.take_turn()
@@ -51,34 +51,49 @@ type Secured = restorable(Stamp) | lost(CommitId)
 // A restore replaces the current calendar, which is the only copy of the latest commit if the log
 // has a hole. This backs it up in that case, while writers go on. `fork` is known to be restorable.
 fn secure_latest(edit held: HeldFiles, fork: Stamp) -> Secured {
-  head = manifest.load_between_turns(held.dir).head
-  held.refresh(head)
-
-  // Following the log from the fork is quickest, unless a later backup saves reading most of it.
-  has_later_backup = held.catalog.bases(head.id).any(base => base.id.number > fork.id.number)
-  if not has_later_backup and route.log_reaches(held.dir, held.catalog, fork, head.id) {
-    return :restorable(head)
-  }
-
-  _ = rebuild.calendar_at(held, head.id) catch hole {
-    latest = store.current(held.dir) catch store.Unreadable(unreadable) {
-      state = manifest.load_between_turns(held.dir)
-      held.refresh(state.head)
-      salvage.current(held, state) else {
-        warn("{hole}, and its calendar is lost too: {unreadable.fault}")
-        return :lost(unreadable.head)
-      }
+  head = held.refresh().head  // Others may have committed during the rebuild, or the last try.
+  hole = why_unrestorable(held, head.id, fork) else return :restorable(head)
+  match last_copy(edit held) {
+    :lost(unreadable) => {
+      warn("{hole}, and its calendar is lost too: {unreadable.fault}")
+      :lost(unreadable.head)
     }
 
-    // If another restore has come first, it has dealt with the hole.
-    if latest.stamp.id.timeline != head.id.timeline { return :restorable(fork) }
+    // Another restore has come first, and dealt with the hole. Only `fork` is known to be
+    // restorable, so `can_leave` follows the log from there.
+    :found(latest) if latest.stamp.id.timeline != head.id.timeline => :restorable(fork)
+    :found(latest) => {
+      backup.add(held, latest)
+      warn("{hole}. Backed up commit {latest.stamp.id} before leaving it")
+      :restorable(latest.stamp)
+    }
+  }
+}
 
-    backup.add(held, latest)
-    warn("{hole}. Backed up commit {latest.stamp.id} before leaving it")
-    return :restorable(latest.stamp)
+// Returns none if `commit` can be restored from the backups and the log.
+fn why_unrestorable(held: HeldFiles, commit: CommitId, fork: Stamp) -> Text? {
+  // Following the log from the fork is quickest, unless a later backup saves reading most of it.
+  has_later_backup = held.catalog.bases(commit).any(base => base.id.number > fork.id.number)
+  if not has_later_backup and route.log_reaches(held.dir, held.catalog, fork, commit) {
+    return none
   }
 
-  :restorable(head)
+  _ = rebuild.calendar_at(held, commit) catch hole { return "{hole}" }
+  none
+}
+
+type LastCopy = found(Snapshot) | lost(Unreadable)
+
+// Reads the current calendar, or salvages it if its checkpoint is bad. A file that the disk won't
+// read is a failure, and not a loss, since it may still hold the calendar.
+fn last_copy(edit held: HeldFiles) -> LastCopy {
+  latest = store.current(held.dir) catch Unreadable(unreadable) {
+    // Salvage needs the manifest's latest changes, and the list of files from the same moment.
+    state = held.refresh()
+    salvage.current(held, state) else return :lost(unreadable)
+  }
+
+  :found(latest)
 }
 
 // Whether replacing the current calendar loses nothing. Others may have committed or restored since

@@ -54,9 +54,11 @@ fn manifest_problems(dir: Path) -> List<Text> {
 }
 
 fn compare_current_with_log(edit held: HeldFiles) {
+  claim before rebuild.calendar_at(caught_up, commit) { caught_up.catalog.timelines.has(commit) }
+
   current = store.current(held.dir)
   head = current.stamp.id
-  held.refresh(current.stamp)
+  held.refresh().check_still_has(held.dir, current.stamp)
   if rebuild.calendar_at(held, head).image != current {
     fail store.Unreadable { head, fault: :damaged("the calendar differs from its log") }
   }
