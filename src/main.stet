@@ -176,8 +176,13 @@ fn undo_commits(dir: Path, ranges: Ranges, options: Undoing) {
 }
 
 fn prune_files(dir: Path, options: Pruning) {
-  policy = retention.Policy { commits: options.keep_commits, timelines: options.keep_timelines }
-  removed = prune.run(dir, policy, options.keep_backups)
+  policy = retention.Policy {
+    commits: options.keep_commits,
+    timelines: options.keep_timelines,
+    newest_backups: options.keep_backups,
+  }
+
+  removed = prune.run(dir, policy)
   for path in removed { print("removed {path}\n") }
   acknowledge("pruned {removed.size.with_noun("file", "files")}")
 }

@@ -1,11 +1,12 @@
 // Removes the files that no retained restore point needs.
 import io
+import ./catalog { Catalog }
 import ./files { FileId, Kind }
 import ./freshness
 import ./held_files { HeldFiles }
 import ./history { Stamp }
 import ./manifest { Manifest, Turn }
-import ./retention { Count, Policy }
+import ./retention { Policy }
 import ./segments { Segment }
 import ./snapshot
 import ./store
@@ -13,7 +14,7 @@ import ./thinning
 import ./warnings { warn }
 
 // Returns the paths that it removed, relative to the store.
-pub fn run(dir: Path, policy: Policy, keep_backups: Count?) -> List<Text> {
+pub fn run(dir: Path, policy: Policy) -> List<Text> {
   // A crash can't leave a manifest that lists a file which pruning has removed.
   claim before io.remove(_, _) { Turn.save returned _ }
 
@@ -22,19 +23,18 @@ pub fn run(dir: Path, policy: Policy, keep_backups: Count?) -> List<Text> {
     any freshness.check(_, checked) returned _ { identical(checked, turn.state) }
   }
 
-  // It saves what `retention.pruned` keeps of the latest catalog, thinned out only if that was
-  // asked for, and spares every file in that.
+  // It saves what the policy keeps of the latest catalog, thinned out only if that was asked for,
+  // and spares every file in that.
   claim before Turn.save(turn, next) {
     any retention.pruned(catalog, used, _) returned kept {
-      identical(catalog, turn.state.catalog) and used == policy and match keep_backups {
-        none => identical(next.catalog, kept)
-        some(newest) => any thinning.thinned(from, commits, count, _, _) returned thinner {
+      identical(catalog, turn.state.catalog)
+        and used == policy
+        and (policy.newest_backups is not none or identical(next.catalog, kept))
+        and any thinning.thinned(from, thinned_by, _, _) returned thinner {
           identical(from, kept)
-            and commits == policy.commits
-            and count == newest
-            and identical(next.catalog, thinner)
+            and thinned_by == policy
+            and identical(next.catalog, thinner.catalog)
         }
-      }
     }
   }
 
@@ -49,7 +49,7 @@ pub fn run(dir: Path, policy: Policy, keep_backups: Count?) -> List<Text> {
   }
 
   // Nor does it thin out backups on the strength of a file that it hasn't just read.
-  claim before thinning.thinned(_, _, _, intact, sound) {
+  claim before thinning.thinned(_, _, intact, sound) {
     (every backup in intact { was_read(backup) })
       and every segment in sound { segment_was_read(segment) }
   }
@@ -57,22 +57,18 @@ pub fn run(dir: Path, policy: Policy, keep_backups: Count?) -> List<Text> {
   held = held_files.hold(dir, alone: true)
   intact = held.catalog.backups.filter(backup => is_intact(dir, backup))
   prove every backup in intact { held.catalog.backups.has(backup) }
-  sound: List<Segment> = if keep_backups is none { [] } else { sound_segments(held, intact) }
+
+  // Only thinning relies on the log, so a plain prune needn't read it.
+  sound: List<Segment> = if policy.newest_backups is none {
+    []
+  } else {
+    sound_segments(held, intact)
+  }
 
   // Writers have to wait from here, or a segment that one was starting would look like a leftover.
   var turn = held.take_turn(), state = turn.state
   freshness.check(dir, turn.state)
-  state.catalog = retention.pruned(state.catalog, policy, intact)
-  if keep_backups is some(newest) {
-    state.catalog = thinning.thinned(state.catalog, policy.commits, newest, intact, sound)
-    for backup in thinning.candidates(state.catalog, policy.commits, newest) {
-      warn(
-        "keeping the backup of {backup.id}, since that commit can't be restored "
-          + "from an earlier one"
-      )
-    }
-  }
-
+  state.catalog = still_needed(state.catalog, policy, intact, sound)
   turn.save(state)
 
   var removed = List<Text>()
@@ -83,6 +79,20 @@ pub fn run(dir: Path, policy: Policy, keep_backups: Count?) -> List<Text> {
   }
 
   removed
+}
+
+// What the policy keeps of the catalog. It warns of each backup that thinning has to leave.
+fn still_needed(catalog: Catalog, policy: Policy, intact: [Stamp], sound: [Segment]) -> Catalog {
+  proved require every backup in intact { catalog.backups.has(backup) }
+
+  thinner = thinning.thinned(retention.pruned(catalog, policy, intact), policy, intact, sound)
+  for backup in thinner.irreplaceable {
+    warn(
+      "keeping the backup of {backup.id}, since that commit can't be restored from an earlier one"
+    )
+  }
+
+  thinner.catalog
 }
 
 // Whether these names include that of each file of this kind that the manifest lists.

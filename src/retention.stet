@@ -6,8 +6,9 @@ import ./timelines { ancestry_is_a_line }
 pub type Count = Int where it >= 1
 
 // Besides the named restore points, it retains the last `commits` commits that lead to the end of
-// each of the newest `timelines` timelines.
-pub data Policy { commits: Count, timelines: Count }
+// each of the newest `timelines` timelines. With `newest_backups`, the backups that this keeps are
+// then thinned out, sparing that many of the newest.
+pub data Policy { commits: Count, timelines: Count, newest_backups: Count? }
 
 pub spec fn is_retained(catalog: Catalog, policy: Policy, commit: CommitId) -> Bool {
   tree = catalog.timelines

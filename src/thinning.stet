@@ -1,7 +1,7 @@
 // Decides which backups are surplus, because a restore can start earlier and replay more.
 import ./catalog { Catalog }
 import ./history { CommitId, Number, Stamp }
-import ./retention { Count }
+import ./retention { Count, Policy }
 import ./segments { Segment }
 import ./timelines { Timelines, ancestry_is_a_line }
 
@@ -26,43 +26,45 @@ spec fn is_recent(tree: Timelines, commits: Count, commit: CommitId) -> Bool {
   tree.leads_to(tree.head(), commit) and tree.head().number - commit.number < commits
 }
 
-// The backups between the oldest and the `newest` newest, apart from the oldest of a recent commit.
+// The backups between the oldest and the policy's newest, apart from the oldest of a recent commit.
 // That one is next to take over from the oldest, and until one does, none of the log can go.
-pub fn candidates(catalog: Catalog, commits: Count, newest: Count) -> List<Stamp> {
+fn candidates(catalog: Catalog, policy: Policy) -> List<Stamp> {
+  newest = policy.newest_backups else return []
   (backups, head) = (catalog.backups, catalog.timelines.head())
   if backups.size <= newest { return [] }
 
   oldest_recent = backups.first_where(backup => {
-    backup.id.number > head.number - commits and catalog.timelines.is_ancestor(backup.id, head)
+    backup.id.number > head.number - policy.commits
+      and catalog.timelines.is_ancestor(backup.id, head)
   })
 
   backups[1..backups.size - newest].filter(backup => backup != oldest_recent)
 }
 
-// Returns the catalog without the surplus among those backups. `intact` and `sound` list the
-// backups and the segments that a restore can rely on.
-pub fn thinned(
-  catalog: Catalog,
-  commits: Count,
-  newest: Count,
-  intact: [Stamp],
-  sound: [Segment],
-) -> Catalog {
-  claim identical(result, Catalog { ..catalog, backups: result.backups })
-  claim every backup in result.backups { catalog.backups.has(backup) }
+// `irreplaceable` lists the candidates that had to stay, since nothing can stand in for them.
+pub data Thinned { catalog: Catalog, irreplaceable: List<Stamp> }
+
+// Takes the surplus among the candidates out of the catalog. `intact` and `sound` list the backups
+// and the segments that a restore can rely on.
+pub fn thinned(catalog: Catalog, policy: Policy, intact: [Stamp], sound: [Segment]) -> Thinned {
+  claim identical(result.catalog, Catalog { ..catalog, backups: result.catalog.backups })
+  claim every backup in result.catalog.backups { catalog.backups.has(backup) }
+  claim if policy.newest_backups is none { identical(result.catalog, catalog) }
 
   // Only a backup that's listed between the oldest and the newest ones can go.
   claim every backup in catalog.backups {
-    result.backups.has(backup)
-      or any at in 1..catalog.backups.size - newest { catalog.backups[at] == backup }
+    result.catalog.backups.has(backup)
+      or (policy.newest_backups is some(newest)
+        and any at in 1..catalog.backups.size - newest { catalog.backups[at] == backup })
   }
 
   // The oldest backup of a recent commit stays, whether or not it's intact.
   claim every at, backup in catalog.backups {
-    if is_recent(catalog.timelines, commits, backup.id) and every older in catalog.backups[..at] {
-      not is_recent(catalog.timelines, commits, older.id)
-    } {
-      result.backups.has(backup)
+    if is_recent(catalog.timelines, policy.commits, backup.id)
+        and every older in catalog.backups[..at] {
+          not is_recent(catalog.timelines, policy.commits, older.id)
+        } {
+      result.catalog.backups.has(backup)
     }
   }
 
@@ -70,9 +72,9 @@ pub fn thinned(
   claim every target: CommitId {
     usable = catalog.segments.filter(segment => sound.has(segment))
     before = catalog.backups.filter(backup => intact.has(backup))
-    after = result.backups.filter(backup => intact.has(backup))
+    after = result.catalog.backups.filter(backup => intact.has(backup))
     has_lost_backup = any backup in catalog.backups {
-      backup.id == target and not result.backups.has(backup)
+      backup.id == target and not result.catalog.backups.has(backup)
     }
 
     if has_lost_backup or is_in_reach(catalog.timelines, before, usable, target) {
@@ -80,11 +82,15 @@ pub fn thinned(
     }
   }
 
+  may_go = candidates(catalog, policy)
+  if may_go.is_empty() { return Thinned { catalog, irreplaceable: [] } }
+
   tree = catalog.timelines
   log = catalog.segments.filter(segment => sound.has(segment))
   var backups = copy catalog.backups, bases = backups.filter(backup => intact.has(backup))
+  var irreplaceable = List<Stamp>()
   spec at_first = bases
-  for backup in candidates(catalog, commits, newest) {
+  for backup in may_go {
     invariant every base in bases { backups.has(base) and intact.has(base) }
     invariant every listed in catalog.backups {
       backups.has(listed) or is_in_reach(tree, bases, log, listed.id)
@@ -104,10 +110,12 @@ pub fn thinned(
 
       backups.retain(other => other != backup)
       bases = others
+    } else {
+      irreplaceable.push(backup)
     }
   }
 
-  Catalog { ..copy catalog, backups }
+  Thinned { catalog: Catalog { ..copy catalog, backups }, irreplaceable }
 }
 
 // Whatever the log leads to from a commit that's in reach is in reach too.
