@@ -1,6 +1,6 @@
 import bytes
-import server/scenarios { set_disk_fault, start_command, write_file }
-import ./driver { add_each, contents_of, docket, listed, with_store }
+import server/scenarios { write_file }
+import ./driver { add_each, contents_of, docket, during_backup, listed, with_store }
 import ./frame
 import ./snapshot { Snapshot }
 
@@ -15,15 +15,12 @@ test "commits go on while a backup is stuck, and it holds just the commit that i
     with scenarios {
   with_store(100_000, () => {
     add_each("a b")
-    set_disk_fault(:slow(1h))
-    copying = start_command("db backup")
-    expect copying.wait_for_exit(1s) is none
-    set_disk_fault(:ok)  // The backup is still in its slow sync.
+    printed = during_backup(() => {
+      add_each("c")
+      expect docket("cancel a") == "committed 1:4\n"
+    })
 
-    add_each("c")
-    expect docket("cancel a") == "committed 1:4\n"
-    expect copying.exit_code() is none
-    expect copying.wait_for_exit(2h) == 0 and copying.stdout() == "backed up commit 1:2\n"
+    expect printed == "backed up commit 1:2\n"
     expect ids_in_backup("db/backups/1-00000002.backup") == ["a", "b"]
     expect listed() == "b c"
   })

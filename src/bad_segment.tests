@@ -1,34 +1,20 @@
 // Whatever is wrong with one segment, and wherever it is, the commands that can do without it do.
-import server/scenarios { remove_file, run_command, set_disk_fault, start_command, write_file }
-import ./driver { add_each, addition, contents_of, damage, deny, docket, names_in, with_store }
+import server/scenarios { remove_file, run_command, write_file }
+import ./driver { SegmentLength, add_each, addition, commit_named, contents_of, damage, deny }
+import ./driver { docket, during_backup, names_in, segment_path, with_store }
 
 type Step = add | backup | add_during_backup | restore
 type Steps = List<Step> where it.size <= 6
 type Harm = missing | flipped | emptied | foreign | unreadable
 
-table Length  | bytes: Int {
-  one_commit  | 1
-  few_commits | 200
-  all_commits | 100_000
-}
-
-fn during_backup(work: fn()) {
-  set_disk_fault(:slow(1h))
-  copying = start_command("db backup")
-  expect copying.wait_for_exit(1s) is none
-  set_disk_fault(:ok)  // The backup is still in its slow sync.
-  work()
-  expect copying.exit_code() is none and copying.wait_for_exit(2h) == 0
-}
-
-fn with_history(length: Length, steps: [Step], scene: fn()) {
+fn with_history(length: SegmentLength, steps: [Step], scene: fn()) {
   with_store(length.bytes, () => {
     add_each("first")
     for at, step in steps {
       match step {
         :add => add_each("h{at}")
         :backup => _ = docket("backup")
-        :add_during_backup => during_backup(() => add_each("h{at}"))
+        :add_during_backup => _ = during_backup(() => add_each("h{at}"))
         :restore => _ = docket("restore 1:1")
       }
     }
@@ -55,13 +41,12 @@ fn Harm.befall(self, path: Str) {
 
 // The segment that holds the commit on this line of the log.
 fn segment_of(line: Str, paths: [Text]) -> Text? {
-  (timeline, some(number)) = line.cut('\t').0.cut(':') else panic("not a line of the log")
-  own_name = "db/log/{timeline}-{number.pad_start(8, '0')}.segment"
+  own_name = segment_path(commit_named(line.cut('\t').0))
   paths.last_where(path => path <= own_name)
 }
 
 test "one bad segment hides only its own commits, and stops no work" (
-  length: Length,
+  length: SegmentLength,
   steps: Steps,
   harm: Harm,
   pick: u8,
@@ -85,7 +70,7 @@ test "one bad segment hides only its own commits, and stops no work" (
 }
 
 test "a commit after a bad segment warns exactly if it can't be restored" (
-  length: Length,
+  length: SegmentLength,
   steps: Steps,
   harm: Harm,
 ) with scenarios {

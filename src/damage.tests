@@ -1,7 +1,7 @@
 // Histories in which backups and segments are lost or damaged along the way.
 import random
 import server/scenarios { remove_file, run_command }
-import ./driver { addition, all_files, damage, docket, listed, names_in, pick_file, with_store }
+import ./driver { addition, all_files, damage, docket, names_in, pick_file, succeed, with_store }
 
 // A `pick` chooses among all the commits so far, or among the backups and segments.
 type Step =
@@ -41,9 +41,6 @@ fn Commit.check_rescue(self) {
     expect outcome.exit_code == 1 and outcome.stdout == "" and not @is_restorable()
   }
 }
-
-// Unlike `docket`, this allows warnings.
-fn succeed(arguments: Str) { expect run_command("db {arguments}").exit_code == 0 }
 
 // Damages the checkpoint, and returns whether the latest calendar surely can still be worked out.
 // The manifest has every change since the checkpoint, so its calendar or any later one is enough.

@@ -1,6 +1,6 @@
 // A kill leaves the manifest's copies different, and one of them is damaged during a later command.
 import server/scenarios { remove_file, run_command }
-import ./driver { add_each, addition, damage, docket, interrupt, listed, with_store }
+import ./driver { add_each, addition, damage, docket, interrupt, latest_commit, listed, with_store }
 import ./driver { without_saving_spare }
 import ./manifest
 
@@ -29,8 +29,6 @@ type Others = nothing | commit | two_commits | commit_and_back_up | restore
 
 // No command makes this many calls.
 type Calls = Int where 0 <= it < 120
-
-fn latest_commit() -> Text { docket("status").words().get(2) else panic("not a status") }
 
 // Returns the commit that they made, if it has the hearing `late`.
 fn Others.act(self) -> Text? {

@@ -1,7 +1,8 @@
 // Restoring a store whose current calendar is the only copy of its latest commit.
-import server/scenarios { check_concurrent, main_host, power_loss, remove_file, run_command }
+import server/scenarios { check_concurrent, power_loss, remove_file, run_command }
 import server/scenarios { set_disk_fault, start_command, write_file }
-import ./driver { add_each, contents_of, damage, docket, listed, names_in, refusal, with_store }
+import ./driver { add_each, allow_all, contents_of, damage, deny, docket, during_next_sync, listed }
+import ./driver { names_in, refusal, with_store }
 import ./store
 
 const hole = "db/log/1-00000002.segment"
@@ -45,7 +46,7 @@ test "it does so whatever made the hole" with scenarios {
       0 => damage(hole)
       1 => write_file(hole, contents_of("db/log/1-00000003.segment"))
       2 => remove_file("db/log/1-00000003.segment")
-      3 => main_host().edit_disk((edit disk) => disk.denied.push(hole))
+      3 => deny(hole)
       else => {
         // The log that this backup made needless is gone, and then the backup is damaged.
         _ = docket("mark monday 1:1")
@@ -129,7 +130,7 @@ test "a backup that the disk won't read isn't taken for a lost calendar" with sc
     _ = docket("apply", "move a 2027-03-01T09:30\n".repeat(store.max_recent_changes) + "commit")
     _ = docket("backup")
     damage("db/checkpoints/1-00000004.checkpoint")
-    driver.deny("db/backups/1-00000004.backup")
+    deny("db/backups/1-00000004.backup")
     before = driver.all_files()
     expect run_command("db restore 1:1").exit_code == 3 and driver.all_files() == before
   })
@@ -138,9 +139,9 @@ test "a backup that the disk won't read isn't taken for a lost calendar" with sc
 test "a restore stops if the disk won't let it make that backup" with scenarios {
   with_hole(() => {
     path = each("db/checkpoints/1-00000000.checkpoint", "db/backups/1-00000003.backup")
-    main_host().edit_disk((edit disk) => disk.denied.push(path))
+    deny(path)
     expect run_command("db restore 1:1").exit_code == 3
-    main_host().edit_disk((edit disk) => disk.denied.clear())
+    allow_all()
     expect listed() == "a b c"
   })
 }
@@ -162,14 +163,12 @@ test "commits go on during that backup, and are kept even if their log is lost t
     set_disk_fault(:stalled("db/checkpoints"))
     restoring = start_command("db restore 1:1")
     expect restoring.wait_for_exit(1s) is none
-    set_disk_fault(:slow(1h))
-    expect restoring.wait_for_exit(1s) is none
-    set_disk_fault(:ok)  // The backup is still in its slow sync.
+    printed = during_next_sync(restoring, () => {
+      add_each("d")
+      if each(false, true) { remove_file("db/log/1-00000004.segment") }
+    })
 
-    add_each("d")
-    if each(false, true) { remove_file("db/log/1-00000004.segment") }
-    expect restoring.exit_code() is none
-    expect restoring.wait_for_exit(2h) == 0 and restoring.stdout().ends_with("at 1:4\n")
+    expect printed.ends_with("at 1:4\n")
     expect listed() == "a" and listed("list --at 1:4") == "a b c d"
   })
 }

@@ -1,7 +1,7 @@
 // What `rescue` lists, in histories where commands are killed and leave their files behind.
 import random
 import server/scenarios { remove_file, run_command }
-import ./driver { addition, docket, pick_file, with_store, without_saving_manifest }
+import ./driver { addition, backup_path, pick_file, with_store, without_saving_manifest }
 import ./history { CommitId }
 
 // A `pick` chooses among the acknowledged commits, or among the backups and segments.
@@ -69,8 +69,7 @@ fn on_disk(commits: [Commit]) -> List<Int> {
   files = driver.all_files()
   positions(commits).filter(at => {
     commit = commits[at]
-    backup = "db/backups/{commit.id.timeline}-{commit.id.number.zero_pad(8)}.backup"
-    (commit.is_acknowledged and files.has(backup))
+    (commit.is_acknowledged and files.has(backup_path(commit.id)))
       or files.any(
         (path, contents) => path.ends_with(".segment") and contents.contains(commit.mark)
       )

@@ -2,8 +2,8 @@
 import bytes
 import server/scenarios { remove_file, run_command, set_disk_fault, start_command, wait_for }
 import server/scenarios { CommandResult, write_file }
-import ./driver { add_each, addition, all_files, contents_of, docket, listed, put_back_manifests }
-import ./driver { refusal, with_store, without_saving_manifest }
+import ./driver { SegmentLength, add_each, addition, all_files, contents_of, docket, latest_commit }
+import ./driver { listed, put_back_manifests, refusal, with_store, without_saving_manifest }
 import ./frame
 import ./manifest { Manifest }
 import ./segments { Record }
@@ -217,14 +217,6 @@ type Step =
 
 type Steps = List<Step> where it.size <= 6
 
-table Length  | bytes: Int {
-  one_commit  | 1
-  few_commits | 250
-  all_commits | 100_000
-}
-
-fn latest_commit() -> Text { docket("status").words().get(2) else panic("not a status") }
-
 fn take_steps(prefix: Str, steps: [Step]) {
   for at, step in steps {
     name = "{prefix}{at}"
@@ -242,7 +234,7 @@ fn take_steps(prefix: Str, steps: [Step]) {
   }
 }
 
-fn with_history(length: Length, steps: [Step], scene: fn()) {
+fn with_history(length: SegmentLength, steps: [Step], scene: fn()) {
   with_store(length.bytes, () => {
     _ = docket("mark start")
     take_steps("earlier", steps)
@@ -306,7 +298,7 @@ fn check_all_refuse(witnesses: [Text]) {
 }
 
 test "every command refuses exactly when a file shows that the manifest is old" (
-  length: Length,
+  length: SegmentLength,
   earlier: Steps,
   later: Steps,
   has_older_spare: Bool,
@@ -347,7 +339,7 @@ fn make_writes(prefix: Str, writes: [Write]) {
 }
 
 test "so they do if the manifest is from a history that went another way" (
-  length: Length,
+  length: SegmentLength,
   common: Writes,
   theirs: Writes,
   ours: Writes,
@@ -376,7 +368,7 @@ test "so they do if the manifest is from a history that went another way" (
 }
 
 test "verify reports the older copy exactly when the two differ" (
-  length: Length,
+  length: SegmentLength,
   earlier: Steps,
   later: Steps,
   is_spare: Bool,

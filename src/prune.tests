@@ -1,7 +1,7 @@
 import system { FakeDisk }
 import server/scenarios { remove_file, run_command, set_disk_fault, start_command, write_file }
-import ./driver { add_each, all_files, backed_up, contents_of, damage, deny, docket, listed }
-import ./driver { names_in, refusal, with_store }
+import ./driver { add_each, all_files, backed_up, contents_of, damage, deny, docket, during_backup }
+import ./driver { listed, names_in, refusal, with_store }
 
 // Adds the hearings, with a backup after each.
 fn add_with_backups(ids: Str) {
@@ -236,13 +236,8 @@ test "a segment isn't relied on if it knows a commit by another digest"
 test "oldest and newest go by the order of status, not of the commits" with scenarios {
   with_store(each(1, 100_000), () => {
     add_each("a")
-    set_disk_fault(:slow(1h))
-    copying = start_command("db backup")
-    expect copying.wait_for_exit(1s) is none
-    set_disk_fault(:ok)  // The backup is still in its slow sync.
-
-    add_with_backups("b c")
-    expect copying.wait_for_exit(2h) == 0 and backed_up() == "1:0 1:2 1:3 1:1"
+    _ = during_backup(() => add_with_backups("b c"))
+    expect backed_up() == "1:0 1:2 1:3 1:1"
     expect docket("prune --keep-backups 1").ends_with("pruned 2 files\n")
     expect backed_up() == "1:0 1:1"
     add_each("d")

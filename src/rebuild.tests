@@ -1,5 +1,5 @@
-import server/scenarios { main_host, remove_file, run_command, write_file }
-import ./driver { add_each, contents_of, damage, docket, listed, refusal, with_store }
+import server/scenarios { remove_file, run_command, write_file }
+import ./driver { add_each, contents_of, damage, deny, docket, listed, refusal, with_store }
 
 test "the calendar can be listed as it stood at any commit" with scenarios {
   with_store(each(1, 200, 100_000), () => {
@@ -60,7 +60,7 @@ test "a backup that the disk won't read is passed over, and pruning doesn't rely
   with_store(() => {
     add_each("a b")
     _ = docket("backup")
-    main_host().edit_disk((edit disk) => disk.denied.push("db/backups/1-00000002.backup"))
+    deny("db/backups/1-00000002.backup")
     expect run_command("db prune --keep-commits 1").stdout == "pruned 0 files\n"
     outcome = run_command("db list --at 1:2")
     expect outcome.stdout == docket("list") and outcome.stderr.contains("passed over a backup")

@@ -1,6 +1,6 @@
 import server/scenarios { CommandResult, remove_file, run_command, write_file }
-import ./driver { add_each, addition, all_files, contents_of, damage, deny, docket, refusal }
-import ./driver { with_store }
+import ./driver { add_each, addition, all_files, contents_of, damage, deny, docket, latest_commit }
+import ./driver { refusal, with_store }
 
 // Runs `rescue`, which mustn't change a file.
 fn rescue(commit: Str = "") -> CommandResult {
@@ -221,6 +221,6 @@ test "a gap in the log isn't taken for a second history" with scenarios {
     _ = docket("backup")
     add_each(each("", "d"))
     _ = docket("prune --keep-commits 1")
-    expect docket("rescue") == "1:0\n{docket("status").words().get(2) else panic("no status")}\n"
+    expect docket("rescue") == "1:0\n{latest_commit()}\n"
   })
 }

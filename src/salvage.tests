@@ -1,7 +1,8 @@
 // A restore that finds the checkpoint damaged, along with any of the backups and segments.
 import random
 import server/scenarios { remove_file, run_command }
-import ./driver { addition, all_files, damage, docket, names_in, with_store }
+import ./driver { addition, all_files, backup_path, damage, docket, names_in, segment_path }
+import ./driver { with_store }
 import ./history { CommitId }
 import ./store
 
@@ -43,21 +44,15 @@ fn Model.take_step(edit self, step: Step) {
   }
 }
 
-fn path_of(commit: CommitId, folder: Str, extension: Str) -> Text {
-  "db/{folder}/{commit.timeline}-{commit.number.zero_pad(8)}.{extension}"
-}
-
 // Whether these files and the manifest have the latest calendar between them: a backup has some of
 // its changes and no others, and the log has the rest of those that went into the checkpoint.
 fn Model.is_held_by(self, sound: [Text]) -> Bool {
   changes = @head().made_by
   @commits.any(base => {
     done = base.made_by.size
-    sound.has(path_of(base.id, "backups", "backup"))
+    sound.has(backup_path(base.id))
       and changes.first_items(done) == base.made_by
-      and changes[done..max(done, @checkpointed)].all(
-        id => sound.has(path_of(id, "log", "segment"))
-      )
+      and changes[done..max(done, @checkpointed)].all(id => sound.has(segment_path(id)))
   })
 }
 
@@ -74,7 +69,7 @@ fn check_restore(steps: [Step], picks: [u8]) {
       all_files().keys().filter(path => path.ends_with(".segment") or path.ends_with(".backup"))
     for pick in picks {
       path = sound[Int(pick) % sound.size]
-      if path == path_of(history.origin, "backups", "backup") { continue }
+      if path == backup_path(history.origin) { continue }
       if pick < 128 { damage(path) } else { remove_file(path) }
       sound.retain(other => other != path)
     }

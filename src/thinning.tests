@@ -1,8 +1,8 @@
 // Compares a prune that thins out backups with the same prune without the option.
 import random
 import server/scenarios { remove_file, run_command, write_file }
-import ./driver { addition, all_files, backed_up, contents_of, damage, docket, pick_file }
-import ./driver { with_store }
+import ./driver { addition, all_files, backed_up, backup_path, commit_named, contents_of, damage }
+import ./driver { docket, latest_commit, pick_file, succeed, with_store }
 
 type Few = Int where 1 <= it <= 3
 type Window = Int where 1 <= it <= 12
@@ -18,26 +18,14 @@ type Step =
 
 type Steps = List<Step> where it.size <= 16
 
-// Unlike `docket`, this allows warnings.
-fn succeed(arguments: Str) -> Text {
-  outcome = run_command("db {arguments}")
-  expect outcome.exit_code == 0
-  outcome.stdout
-}
-
 fn listing_at(commit: Str) -> Text? {
   outcome = run_command("db list --at {commit}")
   if outcome.exit_code == 0 { outcome.stdout } else { none }
 }
 
-fn path_of(backup: Str) -> Text {
-  commit = CommitId.read(backup) else panic("not a commit")
-  "db/backups/{commit.timeline}-{commit.number.zero_pad(8)}.backup"
-}
-
 // Whether the commit can be restored with its own backup moved away.
 fn is_surplus(backup: Str) -> Bool {
-  path = path_of(backup)
+  path = backup_path(commit_named(backup))
   if not all_files().has(path) { return listing_at(backup) is not none }
 
   contents = contents_of(path)
@@ -63,8 +51,7 @@ fn data_files() -> Map<Text, List<u8>> {
 // The last `count` commits that lead to the latest, by following the forks that `status` gives.
 fn recent_commits(count: Int) -> List<Text> {
   status = docket("status")
-  latest = status.words().get(2) else panic("no latest commit")
-  var at = CommitId.read(latest) else panic("not a commit"), recent: List<Text> = ["{at}"]
+  var at = commit_named(latest_commit()), recent: List<Text> = ["{at}"]
   while recent.size < count and at.number > 0 {
     parent = CommitId { ..at, number: at.number - 1 }
     fork = status.cut_text("timeline {at.timeline}: forked from ").1.map(rest => rest.cut(',').0)
@@ -82,7 +69,7 @@ fn recent_commits(count: Int) -> List<Text> {
 
 fn check_prune(commits: [Text], options: Str, window: Int, newest: Few) {
   before = all_files()
-  _ = succeed("prune {options}")
+  succeed("prune {options}")
   (kept, seen) = (backed_up().words().map(word => "{word}"), history_seen(commits))
   var expected = data_files(), staying = List<Text>()
   var excused = List<Text>()
@@ -91,7 +78,7 @@ fn check_prune(commits: [Text], options: Str, window: Int, newest: Few) {
   for at, backup in kept {
     may_go = 0 < at < kept.size - newest and at != oldest_recent
     if may_go and is_surplus(backup) {
-      _ = expected.swap_remove(path_of(backup))
+      _ = expected.swap_remove(backup_path(commit_named(backup)))
     } else {
       staying.push(backup)
       if may_go { excused.push(backup) }
@@ -119,13 +106,13 @@ fn check_history(segment_bytes: Int, steps: [Step]) {
     for at, step in steps {
       match step {
         :add(then_backs_up) => {
-          _ = succeed(addition("h{at}"))
-          if then_backs_up { _ = succeed("backup") }
+          succeed(addition("h{at}"))
+          if then_backs_up { succeed("backup") }
         }
         :restore(pick) | :mark(pick) => {
           commit = commits[Int(pick) % commits.size]
           command = if step is :mark(_) { "mark m{at}" } else { "restore" }
-          if listing_at(commit) is not none { _ = succeed("{command} {commit}") }
+          if listing_at(commit) is not none { succeed("{command} {commit}") }
         }
         :lose(pick) | :damage(pick) => if pick_file(pick) is some(path) {
           if step is :lose(_) { remove_file(path) } else { damage(path) }
@@ -138,7 +125,7 @@ fn check_history(segment_bytes: Int, steps: [Step]) {
         )
       }
 
-      commits.push_unique(docket("status").words().get(2) else panic("no latest commit"))
+      commits.push_unique(latest_commit())
     }
 
     check_prune(commits, "", 1000, 1)
@@ -192,7 +179,7 @@ test "with regular commits, backups and prunes, the log stops growing" (routine:
         made += routine.commits
       }
 
-      _ = succeed("prune --keep-commits {routine.window}{thinning}")
+      succeed("prune --keep-commits {routine.window}{thinning}")
       expect driver.names_in("db/log").words().count() <= enough
     }
   })
