@@ -42,7 +42,8 @@ test "a commit is whole or absent, and lasts once it's acknowledged" with scenar
   })
 }
 
-test "so is a commit that writes a checkpoint" with scenarios {
+test "a commit that writes a checkpoint is whole or absent, and lasts once it's acknowledged"
+    with scenarios {
   set_time_limit(120s)
   with_store(100_000, () => {
     add_each("a")

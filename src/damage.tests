@@ -116,7 +116,7 @@ test "no command adds to what damage has lost" (steps: Steps, is_small: Bool) wi
   check_history(if is_small { 1 } else { 250 }, steps)
 }
 
-test "nor in long histories" with scenarios {
+test "no command adds to what damage has lost, in long histories" with scenarios {
   set_time_limit(120s)
   var rng = random.new(each(0..6))
   loses_checkpoints = each(false, true)

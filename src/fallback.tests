@@ -104,18 +104,21 @@ fn check_each_stage(killed: Killed, others: Others, is_small: Bool) {
 }
 
 // Inside a segment, it takes the most work to tell from the next commit of its name.
-test "nor at any stage of a command, after a killed commit" with scenarios {
+test "after a killed commit, damage to a manifest at any stage of a command loses nothing"
+    with scenarios {
   set_time_limit(300s)
   check_each_stage(:commit, each(Others.all), is_small: false)
 }
 
-test "nor after a killed restore" with scenarios {
+test "after a killed restore, damage to a manifest at any stage of a command loses nothing"
+    with scenarios {
   set_time_limit(300s)
   check_each_stage(:restore, each(Others.all), is_small: false)
 }
 
 // These leave no name for others to take, and small segments give a prune more to remove.
-test "nor after a killed backup, mark or prune" with scenarios {
+test "after a killed backup, mark or prune, damage to a manifest at any stage loses nothing"
+    with scenarios {
   set_time_limit(300s)
   killed = each(Killed.backup, Killed.mark, Killed.prune)
   check_each_stage(killed, each(Others.nothing, Others.commit_and_back_up), is_small: true)

@@ -38,7 +38,7 @@ pub Stamp is Bytes
 
 test "a commit's name reads back" (id: CommitId) { expect CommitId.read("{id}") == id }
 
-test "other text isn't a commit" {
+test "a commit's name has to be a timeline and a number, with a colon between them" {
   expect CommitId.read(each("", "7", "0:1", "1:-1", "1:", "1:2:3", "1:99999999999999999999"))
     is none
 }

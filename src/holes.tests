@@ -40,7 +40,7 @@ test "a restore backs up the calendar that it leaves, if the log has a hole" wit
   })
 }
 
-test "it does so whatever made the hole" with scenarios {
+test "a restore backs up the calendar that it leaves, whatever made the hole" with scenarios {
   with_history(() => {
     match each(0..5) {
       0 => damage(hole)
@@ -62,7 +62,7 @@ test "it does so whatever made the hole" with scenarios {
   })
 }
 
-test "it does so when the target is on another branch" with scenarios {
+test "a restore to another branch backs up the calendar that a hole has cut off" with scenarios {
   with_history(() => {
     _ = docket("restore 1:1")
     add_each("d")
@@ -83,7 +83,7 @@ test "no backup is taken if a later one covers the hole, or the restore is refus
   })
 }
 
-test "it does so without the checkpoint, if the manifest's changes span the hole" with scenarios {
+test "a restore salvages the calendar if the manifest's changes span the hole" with scenarios {
   with_hole(() => {
     damage("db/checkpoints/1-00000000.checkpoint")
     outcome = run_command("db restore 1:1")
@@ -92,7 +92,8 @@ test "it does so without the checkpoint, if the manifest's changes span the hole
   })
 }
 
-test "it does so when the checkpoint was a restore's, whose record is damaged too" with scenarios {
+test "a restore salvages the calendar if the last restore's checkpoint and record are damaged"
+    with scenarios {
   with_store(262_144, () => {
     add_each("a")
     _ = docket("backup")
@@ -136,7 +137,7 @@ test "a backup that the disk won't read isn't taken for a lost calendar" with sc
   })
 }
 
-test "a restore stops if the disk won't let it make that backup" with scenarios {
+test "a restore stops if the disk won't let it back up the calendar that it leaves" with scenarios {
   with_hole(() => {
     path = each("db/checkpoints/1-00000000.checkpoint", "db/backups/1-00000003.backup")
     deny(path)
@@ -146,7 +147,7 @@ test "a restore stops if the disk won't let it make that backup" with scenarios 
   })
 }
 
-test "no fault during such a restore loses the calendar that it leaves" with scenarios {
+test "no fault during a restore past a hole loses the calendar that it leaves" with scenarios {
   set_time_limit(120s)
   with_hole(() => {
     outcome = simulate(() => run_command("db restore 1:1"))
@@ -157,7 +158,8 @@ test "no fault during such a restore loses the calendar that it leaves" with sce
   })
 }
 
-test "commits go on during that backup, and are kept even if their log is lost too" with scenarios {
+test "commits go on during a restore's backup, and are kept even if their log is lost"
+    with scenarios {
   with_hole(() => {
     // The restore has read its backups by the time that it opens the checkpoint.
     set_disk_fault(:stalled("db/checkpoints"))
@@ -173,7 +175,7 @@ test "commits go on during that backup, and are kept even if their log is lost t
   })
 }
 
-test "two such restores at once keep what each of them leaves" with scenarios {
+test "two restores at once, past a hole, keep what each of them leaves" with scenarios {
   set_time_limit(120s)
   with_hole(() => {
     reads: List<Text> = ["db status", "db list", "db list --at 1:3"]

@@ -110,13 +110,13 @@ fn check_list(segment_bytes: Int, steps: [Step]) {
   })
 }
 
-test "the list has the end of each history, and so the latest commit" (steps: Steps, is_small: Bool)
+test "rescue lists the end of each history, and so the latest commit" (steps: Steps, is_small: Bool)
     with scenarios {
   set_time_limit(120s)
   check_list(if is_small { 1 } else { 100_000 }, steps)
 }
 
-test "so it does in long histories" with scenarios {
+test "rescue lists the end of each history, in long histories" with scenarios {
   set_time_limit(120s)
   var rng = random.new(each(0..8))
   loses_files = each(false, true)

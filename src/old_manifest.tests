@@ -39,7 +39,7 @@ fn with_old_manifest(later: Str, has_backup: Bool = false, scene: fn()) {
   })
 }
 
-test "one that's a commit behind is believed, unless that commit has a sound backup"
+test "a manifest that's a commit behind is believed, unless that commit has a sound backup"
     with scenarios {
   with_store(() => {
     add_each("a")
@@ -152,7 +152,7 @@ test "a manifest is refused even if later records lie within the bytes that it l
   })
 }
 
-test "the check doesn't read the backups and earlier segments" with scenarios {
+test "the check for an old manifest doesn't read the backups and earlier segments" with scenarios {
   with_store(() => {
     add_each("a b")
     path = each("db/backups/1-00000000.backup", "db/log/1-00000001.segment")
@@ -189,7 +189,7 @@ test "a command refuses if the manifest loses the commit that it's working on" w
   })
 }
 
-test "wherever that happens, a command finishes or says so, and lists no lost commit"
+test "wherever the manifest falls back, a command finishes or says so, and lists no lost commit"
     with scenarios {
   set_time_limit(120s)
   command = commands[each(0..commands.size)]
@@ -338,7 +338,7 @@ fn make_writes(prefix: Str, writes: [Write]) {
   }
 }
 
-test "so they do if the manifest is from a history that went another way" (
+test "every command refuses exactly when a file shows that the manifest is a clone's" (
   length: SegmentLength,
   common: Writes,
   theirs: Writes,

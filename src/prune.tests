@@ -127,7 +127,7 @@ test "the number of backups has to be a whole number, at least 1" with scenarios
   })
 }
 
-test "with no backups in between, the option makes no difference" with scenarios {
+test "with no backups in between, --keep-backups makes no difference" with scenarios {
   with_store(() => {
     add_with_backups("a b")
     expect docket("prune --keep-backups {each(2, 3, Int.max_value())}") == "pruned 0 files\n"
@@ -245,7 +245,7 @@ test "oldest and newest go by the order of status, not of the commits" with scen
   })
 }
 
-test "commits go on while it reads the log, and the surplus still goes" with scenarios {
+test "commits go on while a prune reads the log, and the surplus still goes" with scenarios {
   with_store(100_000, () => {
     add_with_backups("a b")
     add_each("c")
@@ -300,7 +300,8 @@ test "the oldest backup of a recent commit stays, until it can take over from th
   })
 }
 
-test "it stays even if it's damaged, and the next one doesn't stay in its place" with scenarios {
+test "the oldest backup of a recent commit stays even if it's damaged, and the next one goes"
+    with scenarios {
   with_store(() => {
     add_each("a b")
     add_with_backups("c d e")

@@ -38,7 +38,7 @@ test "the log carries on past a damaged segment, and says so" with scenarios {
   })
 }
 
-test "it carries on past one that the disk won't read" with scenarios {
+test "the log carries on past a segment that the disk won't read" with scenarios {
   with_store(() => {
     add_each("a b c")
     deny("db/log/1-00000002.segment")

@@ -10,7 +10,7 @@ fn rescue(commit: Str = "") -> CommandResult {
   outcome
 }
 
-test "it lists the highest commit of each timeline, lowest timeline first" with scenarios {
+test "rescue lists the highest commit of each timeline, lowest timeline first" with scenarios {
   with_store(each(1, 100_000), () => {
     add_each("a b")
     for _ in 2..=10 { _ = docket("restore 1:0") }
@@ -56,7 +56,7 @@ test "each bad file is passed over with a warning" with scenarios {
   })
 }
 
-test "it refuses a folder with nothing to rescue" with scenarios {
+test "rescue refuses a folder with no sound backup or record" with scenarios {
   with_store(() => {
     expect docket("rescue") == "1:0\n"
     remove_file("db/backups/1-00000000.backup")
@@ -65,7 +65,7 @@ test "it refuses a folder with nothing to rescue" with scenarios {
   })
 }
 
-test "it prints any commit as a script, once both manifests are lost" with scenarios {
+test "rescue prints any commit as a script, once both manifests are lost" with scenarios {
   with_store(262_144, () => {
     ames = "add CV-101 2027-03-01T09:30 4B 'Ames v. Birch'\n"
     neil = "add CR-207 2027-03-01T11:00 2A \"State v. O'Neil\"\n"

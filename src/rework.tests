@@ -53,7 +53,7 @@ test "a hearing with a change that no longer fits stays as it is, whatever follo
   expect undo(history) == "check a: changed again in 1:3"
 }
 
-test "the rest of a transaction with such a change still counts" {
+test "when one change no longer fits, the rest of its transaction still counts" {
   expect undo(["add b @1 4B Doe", "!add a @1 4B Roe; move b @2 2A", "move a @3; move b @3"])
     == "check a: changed again in 1:3; check b: changed again in 1:3; move b @3 4B"
 }

@@ -89,7 +89,8 @@ test "the latest calendar is called lost only if the files don't hold it" (
   check_restore(steps, picks)
 }
 
-test "so it is in histories with many restores" with scenarios {
+test "the latest calendar is called lost only if the files don't hold it, after many restores"
+    with scenarios {
   set_time_limit(120s)
   var rng = random.new(each(0..150))
   steps = List.filled_by(10, at => match rng.below(8) {

@@ -25,7 +25,7 @@ test "a range is one commit or two, and remembers how it was typed" {
   expect range("01:005") == Range { first: one, last: one, typed: "01:005" }
 }
 
-test "other text isn't a range" {
+test "a range has to be one commit, or two with .. between them" {
   text = each("", "monday", "5", "..", "1:5..", "..1:5", "1:5..9", "1:5...1:9", "1:1..1:2..1:3")
   expect Range.read(text) is none
 }

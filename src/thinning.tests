@@ -138,7 +138,7 @@ test "just the surplus goes, and every commit stays in reach" (steps: Steps, is_
   check_history(if is_small { 1 } else { 250 }, steps)
 }
 
-test "so it is in long histories" with scenarios {
+test "just the surplus goes, and every commit stays in reach, in long histories" with scenarios {
   set_time_limit(120s)
   var rng = random.new(each(0..8))
   steps = List.filled_by(40, _ => {

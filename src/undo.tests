@@ -148,7 +148,7 @@ test "commits that can't be undone are refused" with scenarios {
   })
 }
 
-test "a bad segment since then is refused, even if a backup covers it" with scenarios {
+test "an undo refuses a bad segment after its commit, even if a backup covers it" with scenarios {
   with_store(() => {
     add_each("a b c")
     _ = docket("backup")
@@ -172,7 +172,7 @@ test "a bad segment since then is refused, even if a backup covers it" with scen
   })
 }
 
-test "so is a log that was pruned, before the commit or after it" with scenarios {
+test "an undo refuses a log that was pruned, before its commit or after it" with scenarios {
   with_store(() => {
     add_each("a b")
     _ = docket("mark monday")

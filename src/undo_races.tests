@@ -69,7 +69,8 @@ test "a commit that a restore has just taken out of the ancestry is refused" wit
   })
 }
 
-test "wherever another command comes in, it's as if they ran one after the other" with scenarios {
+test "wherever another command comes into an undo, it's as if they ran one after the other"
+    with scenarios {
   set_time_limit(300s)
   other = each("move a 2027-03-08T10:00", "undo 1:2", "restore 1:1", "restore 1:3")
   with_bad_move(100_000, () => {

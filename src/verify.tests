@@ -23,7 +23,7 @@ test "the loss of any one file is reported, and the calendar survives it" with s
   })
 }
 
-test "it reports a spare that's out of date" with scenarios {
+test "verify reports a spare manifest that's out of date" with scenarios {
   with_store(() => {
     add_each("a")
     stale = contents_of("db/manifest")
@@ -37,7 +37,7 @@ test "it reports a spare that's out of date" with scenarios {
   })
 }
 
-test "it names the restore points that damage has put out of reach" with scenarios {
+test "verify names the restore points that damage has put out of reach" with scenarios {
   with_store(() => {
     add_each("a")
     _ = docket("mark monday")
@@ -51,7 +51,7 @@ test "it names the restore points that damage has put out of reach" with scenari
   })
 }
 
-test "it finds a current calendar that differs from the log"
+test "verify finds a current calendar that differs from the log"
     with Fs, Disk, FileInfo, FileControl = FakeDisk.new() {
   store.create("db", 1)
   slot = calendar.Slot.read("2027-03-01T09:30") else panic("not a slot")
