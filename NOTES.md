@@ -67,7 +67,7 @@
 ### Undoing
 - `undo` takes commits and ranges, in any order and with repeats. Anything else exits with 2.
 - An undo starts from the calendar just before the earliest of its commits, and makes the changes of each
-  later one that isn't undone, along the latest commit's ancestry.
+  later one that isn't undone, along the latest commit's ancestry. An earlier undo counts as later work.
 - It commits the difference in order of id: `cancel` for a hearing that goes, `add` for one that comes
   back, both if the title differs, and otherwise `move`, with the room only if that differs. The note is
   `--note`, or else `undo` and the commits as typed.
@@ -121,7 +121,8 @@
   may be the stray.
   - A limit: an old manifest is believed when no file shows an unknown commit. That covers one that's a
     commit behind, and one that has missed only restores of commits that it knows, or only marks, prunes
-    and backups of those commits. The next prune removes the files that it doesn't list.
+    and backups of those commits. The next prune removes the files that it doesn't list, so take a backup
+    first.
   - A limit: so that commits stay quick, the check reads only where this store's own later history could
     be, and no segment that has just the listed size. It can therefore miss the manifest of a clone that
     has gone its own way, if the clone has restored since they parted, a killed restore left a file on

@@ -110,12 +110,21 @@ test "two bad moves of one hearing are undone together, or along with the first 
     add_each("a")
     before = docket("list")
     for day in [2, 3] { _ = docket("move a 2027-03-0{day}T09:30") }
-    if each(true, false) {
-      expect docket("undo 1:2 1:3") == "committed 1:4\n"
-    } else {
-      expect docket("undo 1:3") == "committed 1:4\n"
-      expect docket("undo 1:2") == "check a: changed again in 1:4\nnothing to undo\n"
-      expect docket("undo 1:2 1:3 1:4") == "committed 1:5\n"
+    match each("together", "later first", "earlier first") {
+      "together" => expect docket("undo 1:2 1:3") == "committed 1:4\n"
+      order => {
+        if order == "earlier first" {
+          expect docket("undo 1:2") == "check a: changed again in 1:3\nnothing to undo\n"
+        }
+
+        expect docket("undo 1:3") == "committed 1:4\n"
+        expect docket("list") == docket("list --at 1:2")
+        if order == "later first" {
+          expect docket("undo 1:2") == "check a: changed again in 1:4\nnothing to undo\n"
+        }
+
+        expect docket("undo 1:2 1:3 1:4") == "committed 1:5\n"
+      }
     }
 
     expect docket("list") == before
