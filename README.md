@@ -206,8 +206,9 @@ it's told from a killed commit of the same name.
 - **History.** No command but `init` drops a commit from the manifest that it read, or changes a commit's
   parent. A record or a backup is saved before the manifest is, and a prune removes files only afterward.
   A manifest is checked for being out of date before it's used. A command that reads first and saves
-  later checks that the manifest hasn't lost a commit or a backup in between. Choosing the right copy,
-  and what those checks find, are only tested.
+  later checks that the manifest hasn't lost a commit or a backup in between. Before `verify` rebuilds
+  the calendar that it has read, it reads the manifest again, and checks that it still has that commit.
+  Choosing the right copy, what those checks find, and that `verify` then refuses, are only tested.
 - **Restoring.** A restore starts from a backup in the chosen commit's ancestry, and applies each commit
   from there once, in order. Only then does it save that calendar, on a timeline that forks from that
   commit. It first checks that the commit it leaves can be restored, unless no copy is left. That check,

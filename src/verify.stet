@@ -1,6 +1,6 @@
 // Finds damage before a restore depends on the file.
 import ./held_files { HeldFiles }
-import ./manifest { Lost }
+import ./manifest { Lost, Manifest }
 import ./rebuild
 import ./snapshot
 import ./store
@@ -54,7 +54,18 @@ fn manifest_problems(dir: Path) -> List<Text> {
 }
 
 fn compare_current_with_log(edit held: HeldFiles) {
-  claim before rebuild.calendar_at(caught_up, commit) { caught_up.catalog.timelines.has(commit) }
+  // The calendar may be of a commit that was made after the files were held. So the catalog that
+  // rebuilds it is read later than the calendar, and has been found to have that very commit.
+  claim before HeldFiles.refresh(_) { store.current returned _ }
+  claim before rebuild.calendar_at(caught_up, commit) {
+    last store.current returned read_first
+      and last HeldFiles.refresh returned read_later
+      and commit == read_first.stamp.id
+      and identical(caught_up.catalog, read_later.catalog)
+      and any Manifest.check_still_has(state, _, checked) returned _ {
+        identical(state, read_later) and checked == read_first.stamp
+      }
+  }
 
   current = store.current(held.dir)
   head = current.stamp.id
