@@ -40,6 +40,22 @@ test "verify reports a spare manifest that's out of date" with scenarios {
   })
 }
 
+test "verify reports a damaged manifest until the next commit rewrites it" with scenarios {
+  with_store(262_144, () => {
+    expect docket("add CV-101 2027-03-01T09:30 4B 'Ames v. Birch'") == "committed 1:1\n"
+    expect docket("verify") == "no problems found\n"
+    write_file("db/manifest", "scribble\n")
+    expect run_command("db verify") == CommandResult {
+      exit_code: 1,
+      stdout: "damaged: manifest fails its checksum. The next commit or backup rewrites it\n",
+      stderr: "docket: found 1 problem\n",
+    }
+
+    expect docket("add CR-207 2027-03-01T11:00 2A 'State v. Doe'") == "committed 1:2\n"
+    expect docket("verify") == "no problems found\n"
+  })
+}
+
 test "verify names the restore points that damage has put out of reach" with scenarios {
   with_store(() => {
     add_each("a")
