@@ -1,5 +1,13 @@
 # Notes
 
+## Open question
+Should `verify` read the manifest once more as it ends, and refuse if any commit that it saw is gone?
+It checks just once, after it has read the current calendar, for that calendar's commit and for what was
+listed when it started. Two other losses get another answer, and catching them would change those answers:
+- If the commit is lost after that check, `verify` answers for the manifest that it had read. If a new
+  commit has taken the lost one's name by then, it may report that segment as from the wrong branch.
+- If it saw the commit only while comparing the manifest's copies, it reports the older as out of date.
+
 ## Rules that must always hold
 1. No acknowledged commit is lost or swapped for another, and no prune removes a file that a retained
    restore point needs. That holds whenever the program is killed, the power fails, or one copy of the
@@ -113,7 +121,8 @@
   have come from another store.
 - A kill between the two saves leaves its work in just one copy. If that copy is damaged while a backup,
   a restore, a mark, an undo, a prune or `verify` is under way, and a commit or a backup that the command
-  had found listed is lost with it, the command refuses, and can be run again.
+  had found listed is lost with it, the command refuses, and can be run again. For `verify`, that
+  includes a commit made after it started, if it has read that commit's calendar.
 - The manifest is out of date if the store has a sound backup of a commit that it doesn't know, or a sound
   log record whose parent it doesn't know, even after a damaged record. It knows its latest commit by its
   digest, and the others by their names. Every command that reads it then names that file, exits with 1
