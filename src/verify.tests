@@ -130,6 +130,7 @@ fn outcome_of(verify: HostProcess) -> CommandResult {
 }
 
 test "verify refuses if the manifest loses a commit that was made after it started" with scenarios {
+  set_time_limit(120s)
   with_store(each(1, 100_000), () => {
     add_each("a")
 
